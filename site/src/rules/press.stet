@@ -1,0 +1,67 @@
+// The whole press: a stack of layers under one load, and everywhere that their juice can go.
+import ./bottles { Row }
+import ./layer { Layer, Recipe, follows_the_rules }
+import ./level { Level, full }
+
+// How far the load moves in a tick.
+const tightening = 28
+const slackening = 70
+
+pub type Press {
+  // From the top of the stack to the bottom.
+  pub readonly layers: List<Layer>,
+  pub readonly load: Level = 0,
+  pub readonly row: Row,
+  pub readonly spilled: Size = 0,
+  pub readonly starting_drops: Int,
+}
+  // Every drop is in the pulp, in a bottle or on the floor.
+  claim @layers.sum(layer => layer.pulp.drops()) + @row.drops() + @spilled == @starting_drops
+
+pub fn Press.new(stack: [Recipe], bottle_count: Size) -> Press {
+  claim result.row.drops() == 0 and result.spilled == 0
+  claim every layer in result.layers { layer.cloth.ticks_over == 0 }
+
+  layers = stack.map(recipe => Layer(recipe))
+  Press { starting_drops: layers.sum(layer => layer.pulp.drops()), layers, row: Row(bottle_count) }
+}
+
+pub fn Press.drops_in_pulp(self) -> Int { @layers.sum(layer => layer.pulp.drops()) }
+
+pub fn Press.is_tearing(self) -> Bool { @layers.any(layer => layer.cloth.is_tearing()) }
+
+pub fn Press.burst_count(self) -> Size { @layers.count(layer => layer.cloth.is_burst()) }
+
+// Runs the press for one tick.
+pub fn Press.tick(edit self, is_pedaling: Bool) {
+  claim @starting_drops == old @starting_drops and @layers.size == old @layers.size
+  claim every i in 0..@layers.size { follows_the_rules((old @layers)[i], @layers[i], @load) }
+
+  // Nothing is taken back out of a bottle, and no juice is wasted without a reason.
+  claim @row.drops() >= old @row.drops() and @spilled >= old @spilled
+  claim @spilled == old @spilled or @row.is_full() or @layers.any(layer => layer.cloth.is_burst())
+
+  @load = (@load + (if is_pedaling { tightening } else { -slackening })).clamp(0, full)
+  (strained, leaked) = squeeze_all(edit @layers, @load)
+
+  // A cloth that's over its limit lets pulp through with the juice.
+  if @layers.any(layer => layer.cloth.is_tearing()) { @row.add_speck() }
+  @spilled += leaked + @row.pour(strained)
+}
+
+// Returns the drops that came through whole cloths, and those that leaked from burst ones.
+fn squeeze_all(edit layers: List<Layer>, load: Level) -> (Size, Size) {
+  claim layers.size == old layers.size
+  claim layers.sum(layer => layer.pulp.drops()) + result.0 + result.1
+    == old layers.sum(layer => layer.pulp.drops())
+  claim every i in 0..layers.size { follows_the_rules((old layers)[i], layers[i], load) }
+  claim result.1 == 0 or layers.any(layer => layer.cloth.is_burst())
+
+  var strained: Size = 0, leaked: Size = 0
+  for edit layer in layers {
+    escaped = layer.squeeze(load)
+    if layer.cloth.is_burst() { leaked += escaped } else { strained += escaped }
+  }
+
+  (strained, leaked)
+}
