@@ -1,0 +1,31 @@
+// A market is one round's task: a stack to press, an order to fill and a time to do it in.
+import ./gran
+import ./layer { Recipe }
+import ./level { percent, ticks_per_second }
+import ./press { Press }
+
+pub const most_bottles = 8
+
+// What a market is made from. `seconds` is roughly how long it should take, and the player gets
+// `allowance` percent of the time that Gran needs.
+pub data Plan { name: Text, advice: Text, stack: List<Recipe>, seconds: Size, allowance: Size }
+
+pub data Market { plan: Plan, bottle_count: Size, gran_ticks: Size, opening_tick: Size }
+
+// Has Gran rehearse the plan, and orders as many bottles as she fills. So the order is never more
+// than the stack can give.
+pub fn Market.new(plan: Plan) -> Market {
+  var press = Press(plan.stack, most_bottles), is_pedaling = false
+  var bottle_count: Size = 0, gran_ticks: Size = 0
+  for tick in 1..=plan.seconds * ticks_per_second {
+    is_pedaling = gran.pedals(press, is_pedaling)
+    press.tick(is_pedaling)
+    if press.row.full_count() > bottle_count {
+      bottle_count = press.row.full_count()
+      gran_ticks = tick
+    }
+  }
+
+  seconds_allowed = percent(gran_ticks, plan.allowance).ceil_div(ticks_per_second)
+  Market { plan, bottle_count, gran_ticks, opening_tick: seconds_allowed * ticks_per_second }
+}
