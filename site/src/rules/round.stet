@@ -1,0 +1,97 @@
+// One attempt at a market. It turns the screen's frames into ticks, and decides how things ended.
+import ./bottles { drops_per_bottle }
+import ./gran
+import ./level { tick_ms, ticks_per_second }
+import ./market { Market }
+import ./press { Press }
+
+// However late a frame is, the press moves no more than this before it's drawn again. That's what
+// stops a cloth from going over its limit and bursting unseen, between two frames.
+pub const most_ticks_a_frame = 10
+
+pub type Rider = player | gran
+pub type Outcome = filled | too_late | spilled_too_much
+pub type Stars = Int where 0 <= it <= 3
+
+pub type Round {
+  pub readonly market: Market,
+  pub readonly rider: Rider,
+  pub readonly press: Press,
+  pub readonly ticks: Size = 0,
+  pub readonly is_pedaling: Bool = false,
+  // Time that has passed, but doesn't yet make a whole tick.
+  spare_ms: Size = 0,
+}
+  claim @ticks <= @market.opening_tick
+
+pub fn Round.new(market: Market, rider: Rider) -> Round {
+  Round { market, rider, press: Press(market.plan.stack, market.bottle_count) }
+}
+
+// Returns none while the round is still going.
+pub fn Round.outcome(self) -> Outcome? {
+  if @press.row.is_full() { return :filled }
+  if @press.starting_drops - @press.spilled < @market.bottle_count * drops_per_bottle {
+    return :spilled_too_much
+  }
+
+  if @ticks >= @market.opening_tick { :too_late } else { none }
+}
+
+pub fn Round.seconds_left(self) -> Int {
+  (@market.opening_tick - @ticks).ceil_div(ticks_per_second)
+}
+
+// The first star is for filling the row, the second for keeping it clear, and the third for doing
+// both faster than Gran.
+pub fn Round.stars(self) -> Stars {
+  claim (result >= 1) == every bottle in @press.row.bottles { bottle.drops == drops_per_bottle }
+  claim (result >= 2)
+    == every bottle in @press.row.bottles { bottle.is_full() and bottle.is_clear() }
+  claim (result == 3) == (result >= 2 and @ticks < @market.gran_ticks)
+
+  if not @press.row.is_full() { return 0 }
+  if @press.row.bottles.any(bottle => not bottle.is_clear()) { return 1 }
+  if @ticks < @market.gran_ticks { 3 } else { 2 }
+}
+
+// Plays the time between one frame and the next.
+pub fn Round.advance(edit self, elapsed_ms: Size, is_button_held: Bool) {
+  claim @press.starting_drops == old @press.starting_drops
+  claim @press.layers.size == old @press.layers.size
+
+  // A cloth's count of 150 ticks goes up by at most 10 between two frames.
+  claim every i, layer in @press.layers {
+    layer.cloth.ticks_over <= (old @press.layers)[i].cloth.ticks_over + 10
+  }
+
+  // Nobody is taken by surprise. A cloth that bursts was already red in the frame before, and had
+  // been over its limit for at least 1.4 seconds.
+  claim every i, before in old @press.layers {
+    if @press.layers[i].cloth.is_burst() and not before.cloth.is_burst() {
+      before.cloth.is_tearing() and before.cloth.ticks_over * tick_ms >= 1400
+    }
+  }
+
+  // Once a round is over, its result stands.
+  claim if old @outcome() is not none { identical(@press, old @press) and @ticks == old @ticks }
+
+  due_ms = @spare_ms + min(elapsed_ms, most_ticks_a_frame * tick_ms)
+  @spare_ms = due_ms % tick_ms
+  for _ in 0..min(due_ms / tick_ms, most_ticks_a_frame) {
+    if @outcome() is not none { return }
+    @tick(is_button_held)
+  }
+}
+
+fn Round.tick(edit self, is_button_held: Bool) {
+  require @ticks < @market.opening_tick
+
+  @is_pedaling = match @rider {
+    :player => is_button_held
+    :gran => gran.pedals(@press, @is_pedaling)
+  }
+
+  @press.tick(@is_pedaling)
+  @ticks += 1
+}
