@@ -1,0 +1,25 @@
+// Steps and readings that the page tests share.
+import test_tabs { BrowserTab, TestColor, css, open_tab, wait }
+import ./scene/layout { Layout }
+import ./scene/paint { at }
+
+// Ten frames a second is the fewest at which the game keeps to real time.
+pub fn open_game() -> BrowserTab {
+  tab = open_tab("/")
+  tab.set_frame_rate(10)
+  wait(300ms)
+  tab
+}
+
+pub fn pedal(tab: BrowserTab, time: Duration) {
+  tab.key_down("space")
+  wait(time)
+  tab.key_up("space")
+}
+
+// The color at a point in the scene, measured from the ground at the middle of the press.
+pub fn color_in_scene(tab: BrowserTab, x: F64, y: F64) -> TestColor {
+  canvas = tab.bounding_box(css("canvas"))
+  point = Layout(canvas.width, canvas.height).on_canvas(at(x, y))
+  tab.color_at(css("canvas"), point.x, point.y)
+}
