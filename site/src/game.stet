@@ -2,6 +2,7 @@
 import ./rules/market { Market }
 import ./rules/round { Round }
 import ./rules/season
+import ./scene/motion { Motion }
 
 // The things that can hold the pedal down. It stays down until the last of them lets go.
 pub type Hand = key(name: Text) | pointer(id: Int)
@@ -9,6 +10,7 @@ pub type Hand = key(name: Text) | pointer(id: Int)
 pub type Phase = ready | running | over
 
 pub var round = Round(Market(season.plans[0]), :player)
+pub var motion = Motion()
 var hands = Set<Hand>()
 var is_running = false
 
@@ -32,4 +34,5 @@ pub fn release(hand: Hand) { _ = @hands.swap_remove(hand) }
 
 pub fn play_frame(elapsed_ms: Size) {
   if @phase == :running { @round.advance(elapsed_ms, @is_held) }
+  @motion.follow(@round.press, F64(min(elapsed_ms, 100)) / 1000.0)
 }

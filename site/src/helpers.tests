@@ -23,3 +23,5 @@ pub fn color_in_scene(tab: BrowserTab, x: F64, y: F64) -> TestColor {
   point = Layout(canvas.width, canvas.height).on_canvas(at(x, y))
   tab.color_at(css("canvas"), point.x, point.y)
 }
+
+pub fn is_cider(color: TestColor) -> Bool { (color.r, color.g, color.b) == (0xf7, 0xab, 0x1b) }

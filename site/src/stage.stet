@@ -12,7 +12,7 @@ fn animate(canvas: HTMLCanvasElement) {
     now_ms = await next_frame_ms()
     game.play_frame(max(now_ms - last_ms, 0))
     last_ms = now_ms
-    scene.draw(pen, fit(canvas), game.round)
+    scene.draw(pen, fit(canvas), game.round, game.motion)
   }
 }
 

@@ -1,18 +1,32 @@
 // Draws one frame, from the back to the front.
 import browser
+import ../rules/press { Press }
 import ../rules/round { Round }
 import ./layout { Layout }
-import ./paint { Pen }
+import ./machine
+import ./motion { Motion }
+import ./paint { Pen, fraction }
 import ./shape
+import ./shelf
 import ./stack
 
-pub fn draw(pen: Pen, layout: Layout, round: Round) {
+pub fn draw(pen: Pen, layout: Layout, round: Round, motion: Motion) {
   pen.reset()
   pen.line_cap = :round
   pen.line_join = :round
   pen.translate(layout.origin.x, layout.origin.y)
   pen.scale(layout.scale, layout.scale)
 
-  shapes = shape.shapes_of(round.press)
-  for i, layer in round.press.layers { stack.draw_layer(pen, layer, shapes[i]) }
+  draw_press(pen, round.press, motion)
+}
+
+fn draw_press(pen: Pen, press: Press, motion: Motion) {
+  shapes = shape.shapes_of(press)
+  turn = fraction(press.load) * 14.0
+  machine.draw_back(pen)
+  machine.draw_screw(pen, shapes.first()?.top else shape.stack_base, turn)
+  for i, layer in press.layers { stack.draw_layer(pen, layer, shapes[i], i) }
+  shelf.draw(pen, press.row, motion.flow, motion.seconds)
+  machine.draw_tray(pen, motion.flow.sqrt())
+  machine.draw_frame(pen, fraction(press.load), turn)
 }

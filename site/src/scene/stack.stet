@@ -10,18 +10,18 @@ import ./shape { Shape, half_width, rack_thickness }
 
 const dry_pulp = rgb(0xe6d3a8)
 const wet_pulp = rgb(0xee9d17)
-const packed_pulp = rgb(0x3d1e0b)
+const packed_pulp = rgb(0x45190a)
 const stretched_cloth = rgb(0xffa23e)
 const drops_per_bead = 800
 
-pub fn draw_layer(pen: Pen, layer: Layer, shape: Shape) {
+pub fn draw_layer(pen: Pen, layer: Layer, shape: Shape, position: Int) {
   draw_rack(pen, shape.top + shape.height)
   pen.save()
   pen.translate(0, shape.middle())
   trace_outline(pen, shape)
   fill_with_pulp(pen, layer.pulp, shape)
   draw_cloth(pen, layer.cloth)
-  draw_beads(pen, layer.pulp, shape)
+  draw_beads(pen, layer.pulp, shape, position)
   if layer.cloth.weave == :patched { draw_patches(pen, shape) }
   for side in [-1.0, 1.0] {
     if layer.cloth.is_burst() { draw_rip(pen, shape, side) } else { draw_peg(pen, shape, side) }
@@ -58,7 +58,7 @@ fn fill_with_pulp(pen: Pen, pulp: Pulp, shape: Shape) {
   for index, ring in pulp.rings {
     color = dry_pulp
       .mixed(wet_pulp, F64(ring.drops) / F64(pulp.apple.juice) * 1.4 - 0.4)
-      .mixed(packed_pulp, fraction(ring.packing).sqrt() * 1.35 - 0.2)
+      .mixed(packed_pulp, fraction(ring.packing).sqrt() * 1.6 - 0.25)
     offset = (F64(index) + 0.5) / F64(2 * ring_count)
     gradient.add_color_stop(0.5 - offset, color.css())
     gradient.add_color_stop(0.5 + offset, color.css())
@@ -79,12 +79,12 @@ fn draw_cloth(pen: Pen, cloth: Cloth) {
   paint.stroke(pen, 5.0, cloth_color(cloth))
   pen.set_line_dash([3.0, 6.0])
   paint.stroke(pen, 1.2, ink.faded(0.35))
-  pen.set_line_dash([0.0][..0])
+  pen.set_line_dash(List<F64>())
 }
 
 // A bead marks every 800th drop, counting out from the core. As the juice moves the marks move with
 // it, so what the player sees seeping is the real flow.
-fn draw_beads(pen: Pen, pulp: Pulp, shape: Shape) {
+fn draw_beads(pen: Pen, pulp: Pulp, shape: Shape, position: Int) {
   var inside = 0
   pen.begin_path()
   for index, ring in pulp.rings {
@@ -92,7 +92,8 @@ fn draw_beads(pen: Pen, pulp: Pulp, shape: Shape) {
       out = (F64(index) + F64(bead * drops_per_bead - inside) / F64(ring.drops)) / F64(ring_count)
       for side in [-1, 1] {
         x = F64(side) * out * (shape.reach() - 9.0)
-        y = (scatter(bead, side) - 0.5) * (shape.height - 16.0) * (1.0 - out.powi(6) * 0.8)
+        y = (bead_height(bead, side, position) - 0.5) * (shape.height - 16.0)
+          * (1.0 - out.powi(6) * 0.8)
         pen.move_to(x, y)
         pen.arc(x, y, 2.4, 0, tau)
       }
@@ -102,6 +103,11 @@ fn draw_beads(pen: Pen, pulp: Pulp, shape: Shape) {
   }
 
   paint.fill(pen, rgb(0xffee9c))
+}
+
+// Stepping by the golden ratio spreads the beads evenly from the top of a layer to the bottom.
+fn bead_height(bead: Int, side: Int, position: Int) -> F64 {
+  (F64(bead) * 0.618 + scatter(position, side) + 0.15 * scatter(bead, position)).floor_mod(1.0)
 }
 
 fn draw_patches(pen: Pen, shape: Shape) {

@@ -1,0 +1,54 @@
+// These tests read the canvas back, a pixel at a time.
+import test_tabs { BrowserTab, wait }
+import ./helpers { color_in_scene, is_cider, open_game, pedal }
+
+with test_tabs
+
+// Whether each of the first market's three bottles has clear cider at a height above its base.
+fn cider_at(tab: BrowserTab, height: F64) -> List<Bool> {
+  [-66.0, 0.0, 66.0].map(x => is_cider(color_in_scene(tab, x + 7.0, -8.0 - height)))
+}
+
+// How many pixels are in the alarm's red, down a line through the right half of the stack.
+fn red_pixels(tab: BrowserTab) -> Int {
+  var count = 0
+  for y in -440..-180 by 3 {
+    color = color_in_scene(tab, 75.0, F64(y))
+    if (color.r, color.g, color.b) == (0xe0, 0x23, 0x1c) { count += 1 }
+  }
+
+  count
+}
+
+test "the bottles fill from the left" {
+  tab = open_game()
+  expect cider_at(tab, 8.0) == [false, false, false]
+  for _ in 0..2 {
+    pedal(tab, 2s)
+    wait(2s)
+  }
+
+  expect cider_at(tab, 8.0) == [true, true, false]
+  expect cider_at(tab, 60.0) == [true, false, false]
+}
+
+test "a cloth is drawn in red while it's over its limit, and not before or after" {
+  tab = open_game()
+  tab.key_down("space")
+  wait(2500ms)
+  expect red_pixels(tab) == 0
+  wait(800ms)
+  expect red_pixels(tab) > 0
+  tab.key_up("space")
+  wait(1s)
+  expect red_pixels(tab) == 0
+}
+
+test "the rim darkens in a squeeze, and fades in a pause" {
+  tab = open_game()
+  pedal(tab, 2500ms)
+  squeezed = color_in_scene(tab, 140.0, -216.0)
+  wait(4s)
+  rested = color_in_scene(tab, 110.0, -220.0)
+  expect squeezed.r < 140 and rested.r > 200
+}
