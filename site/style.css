@@ -20,14 +20,16 @@ main {
 }
 
 main > header {
-  display: flex;
+  display: grid;
+  grid-template: "title progress tools" / 1fr auto 1fr;
   align-items: center;
-  gap: 0.25rem;
+  gap: 0 1rem;
   padding: 0.4rem 1.25rem;
 }
 
 h1 {
-  margin: 0 auto 0 0;
+  grid-area: title;
+  margin: 0;
   color: var(--cider);
   font-size: 1.4rem;
   font-style: italic;

@@ -1,10 +1,11 @@
 // The page's frame, and its controls.
 import ./game
+import ./readouts { Coach, Ledger, Progress }
 import ./stage { Stage }
 
 view Page() {
   <main class="dark" on.keydown={key_down(event)} on.keyup={key_up(event)}>
-    <header><h1>"Easy on the Apples"</h1></header>
+    <header><h1>"Easy on the Apples"</h1><Progress/></header>
     <div class="stage">
       <Stage
         on.pointerdown={pointer_down(event)}
@@ -13,7 +14,7 @@ view Page() {
         on.pointercancel={pointer_up(event)}
       />
     </div>
-    <footer><Pedal/></footer>
+    <footer><Ledger/><Pedal/><Coach/></footer>
   </main>
 }
 

@@ -25,3 +25,12 @@ pub fn color_in_scene(tab: BrowserTab, x: F64, y: F64) -> TestColor {
 }
 
 pub fn is_cider(color: TestColor) -> Bool { (color.r, color.g, color.b) == (0xf7, 0xab, 0x1b) }
+
+// The drops in the pulp, in the bottles, on the floor and in all.
+pub fn ledger(tab: BrowserTab) -> List<Int> {
+  tab.texts(css(".ledger dd"))
+    .map(text => text.replace(",", "").to_int() else panic("not a number"))
+}
+
+// The bottles that are full, and the time that's left.
+pub fn progress(tab: BrowserTab) -> List<Text> { tab.texts(css(".progress dd")) }

@@ -1,0 +1,21 @@
+// Puts what the stack is doing into words, for a beginner or for someone who can't see it.
+import ./names
+import ./rules/gran { Reading }
+import ./rules/press { Press }
+
+pub fn remark(press: Press, is_pedaling: Bool) -> Text {
+  if press.layers.first_where(layer => layer.cloth.is_tearing()) is some(layer) {
+    return "Let go! The {names.apple(layer.pulp.apple)} cloth is over its limit."
+  }
+
+  if press.burst_count() == press.layers.size { return "Every cloth has burst." }
+  on_reading(gran.read_stack(press), is_pedaling)
+}
+
+table on_reading(reading: Reading, is_pedaling: Bool) -> Str {
+  :near_limit | true  => "Easy now. That's nearly at the pegs."
+  :sealed     | true  => "The edges are packed tight, and the juice is trapped."
+  _           | true  => "Squeezing. Watch the bulge."
+  :open       | false => "The pulp has opened up. Pedal!"
+  _           | false => "Resting. Juice is seeping to the edges."
+}

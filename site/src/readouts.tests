@@ -1,0 +1,65 @@
+import test_tabs { BrowserTab, css, wait }
+import ./helpers { color_in_scene, is_cider, ledger, open_game, pedal, progress }
+
+with test_tabs
+
+fn coach_says(tab: BrowserTab) -> Text { tab.texts(css(".coach")).join("") }
+
+test "three layers of Pippin start with 75,000 drops, all in the pulp" {
+  tab = open_game()
+  expect tab.texts(css(".ledger dt")) == ["In the pulp", "Bottled", "Spilled", "All drops"]
+  expect tab.texts(css(".ledger dd")) == ["75,000", "0", "0", "75,000"]
+}
+
+test "the ledger adds up all the way through a squeeze and a burst" {
+  tab = open_game()
+  tab.key_down("space")
+  for _ in 0..14 {
+    wait(500ms)
+    expect ledger(tab)[..3].sum() == 75_000 and ledger(tab)[3] == 75_000
+  }
+
+  expect ledger(tab)[1] > 10_000 and ledger(tab)[2] > 10_000
+  expect coach_says(tab) == "Every cloth has burst."
+}
+
+test "the bottled figure agrees with the level in the bottle" {
+  tab = open_game()
+  pedal(tab, 1500ms)
+  wait(2s)
+  level = -8.0 - 76.0 * F64(ledger(tab)[1]) / 10_000.0
+  expect is_cider(color_in_scene(tab, -60.0, level + 3.0))
+  expect not is_cider(color_in_scene(tab, -60.0, level - 3.0))
+  expect ledger(tab)[2] == 0
+}
+
+test "the clock waits for the first push, and a bottle counts only when it's full" {
+  tab = open_game()
+  wait(3s)
+  expect progress(tab) == ["0 of 3", "37 s"]
+  pedal(tab, 1500ms)
+  wait(3s)
+  expect progress(tab) == ["0 of 3", "33 s"]
+  pedal(tab, 2s)
+  expect progress(tab) == ["1 of 3", "31 s"]
+}
+
+test "the coach follows a stroke that goes on too long, and the rest after it" {
+  tab = open_game()
+  var said: List<Text> = [coach_says(tab)]
+  tab.key_down("space")
+  for tenth in 0..80 {
+    if tenth == 33 { tab.key_up("space") }
+    wait(100ms)
+    if said.last() != coach_says(tab) { said.push(coach_says(tab)) }
+  }
+
+  expect said == [
+    "The clock starts when you do.",
+    "Squeezing. Watch the bulge.",
+    "Easy now. That's nearly at the pegs.",
+    "Let go! The Pippin cloth is over its limit.",
+    "Resting. Juice is seeping to the edges.",
+    "The pulp has opened up. Pedal!",
+  ]
+}
