@@ -52,3 +52,15 @@ test "the rim darkens in a squeeze, and fades in a pause" {
   rested = color_in_scene(tab, 110.0, -220.0)
   expect squeezed.r < 140 and rested.r > 200
 }
+
+test "the stall's clock shows the share of the time that has gone" {
+  tab = open_game()
+  pedal(tab, 1s)
+
+  // That's 14 of the 37 seconds, so the hand is between a quarter past and half past.
+  wait(13s)
+  is_red = [(10.0, -10.0), (14.0, 4.0), (-6.0, 14.0), (-10.0, -10.0)].map(
+    ((x, y)) => color_in_scene(tab, 350.0 + x, -222.0 + y).g < 150
+  )
+  expect is_red == [true, true, false, false]
+}

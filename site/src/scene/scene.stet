@@ -5,10 +5,12 @@ import ../rules/round { Round }
 import ./layout { Layout }
 import ./machine
 import ./motion { Motion }
+import ./orchard
 import ./paint { Pen, fraction }
 import ./shape
 import ./shelf
 import ./stack
+import ./stall
 
 pub fn draw(pen: Pen, layout: Layout, round: Round, motion: Motion) {
   pen.reset()
@@ -16,6 +18,12 @@ pub fn draw(pen: Pen, layout: Layout, round: Round, motion: Motion) {
   pen.line_join = :round
   pen.translate(layout.origin.x, layout.origin.y)
   pen.scale(layout.scale, layout.scale)
+
+  morning = F64(round.ticks) / F64(round.market.opening_tick)
+  orchard.draw(pen, layout, morning, motion.seconds)
+  if not layout.is_tall {
+    stall.draw(pen, round.market.bottle_count, morning, morning >= 1.0, motion.seconds)
+  }
 
   draw_press(pen, round.press, motion)
 }
