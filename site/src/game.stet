@@ -34,5 +34,5 @@ pub fn release(hand: Hand) { _ = @hands.swap_remove(hand) }
 
 pub fn play_frame(elapsed_ms: Size) {
   if @phase == :running { @round.advance(elapsed_ms, @is_held) }
-  @motion.follow(@round.press, F64(min(elapsed_ms, 100)) / 1000.0)
+  @motion.follow(@round.press, @phase == :running and @round.is_pedaling, F64(min(elapsed_ms, 100)) / 1000.0)
 }

@@ -5,7 +5,7 @@ import ./paint { Point, at }
 data Framing { left: F64, right: F64, top: F64, bottom: F64 }
 
 const wide = Framing { left: -690.0, right: 530.0, top: -575.0, bottom: 30.0 }
-const tall = Framing { left: -265.0, right: 255.0, top: -570.0, bottom: 205.0 }
+const tall = Framing { left: -274.0, right: 258.0, top: -570.0, bottom: 205.0 }
 
 // `origin` is where the foot of the press is on the canvas. In a tall layout, the bicycle stands in
 // front of the press and not beside it.

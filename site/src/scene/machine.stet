@@ -13,8 +13,8 @@ const beam_bottom = -502.0
 const steel = rgb(0x9aa1ab)
 
 // The wheel that the bicycle's belt turns.
-pub const pulley = Point { x: -217.0, y: -521.0 }
-pub const pulley_radius = 40.0
+pub const pulley = Point { x: -234.0, y: -521.0 }
+pub const pulley_radius = 32.0
 
 // The dark boards behind the stack make the cloths easy to see, whatever the sky is doing.
 pub fn draw_back(pen: Pen) {

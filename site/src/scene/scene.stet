@@ -2,6 +2,7 @@
 import browser
 import ../rules/press { Press }
 import ../rules/round { Round }
+import ./bicycle
 import ./layout { Layout }
 import ./machine
 import ./motion { Motion }
@@ -26,15 +27,16 @@ pub fn draw(pen: Pen, layout: Layout, round: Round, motion: Motion) {
   }
 
   draw_press(pen, round.press, motion)
+  stand = if layout.is_tall { bicycle.before_press } else { bicycle.beside_press }
+  bicycle.draw(pen, stand, round.rider, motion)
 }
 
 fn draw_press(pen: Pen, press: Press, motion: Motion) {
   shapes = shape.shapes_of(press)
-  turn = fraction(press.load) * 14.0
   machine.draw_back(pen)
-  machine.draw_screw(pen, shapes.first()?.top else shape.stack_base, turn)
+  machine.draw_screw(pen, shapes.first()?.top else shape.stack_base, motion.drive)
   for i, layer in press.layers { stack.draw_layer(pen, layer, shapes[i], i) }
   shelf.draw(pen, press.row, motion.flow, motion.seconds)
   machine.draw_tray(pen, motion.flow.sqrt())
-  machine.draw_frame(pen, fraction(press.load), turn)
+  machine.draw_frame(pen, fraction(press.load), motion.drive)
 }

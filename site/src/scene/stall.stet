@@ -51,7 +51,10 @@ fn draw_clock(pen: Pen, center: Point, morning: F64) {
   pen.move_to(center.x, center.y)
   pen.arc(center.x, center.y, 27, noon, hand)
   paint.fill(pen, red.faded(0.7))
-  for hour in 0..12 { disc(pen, center.toward(F64(hour) * tau / 12.0, 23.0), 1.3, ink) }
+  for hour in 0..12 {
+    disc(pen, center.toward(F64(hour) * tau / 12.0, 23.0), 1.3, ink)
+  }
+
   line(pen, [center, center.toward(hand, 21.0)], 3.0, ink)
 }
 
@@ -64,8 +67,18 @@ fn draw_customer(pen: Pen, customer: Int, walked: F64, seconds: F64) {
   skin = rgb(0xf3c9a0).mixed(rgb(0x7a4a2b), (F64(customer) * 0.37).floor_mod(1.0))
 
   pen.global_alpha = min(walked * 5.0, 1.0)
-  for step in [stride, -stride] { line(pen, [feet.plus(step, 0.0), feet.plus(0.0, -26.0)], 5.0, ink) }
-  box(pen, feet.plus(-11.0, -height), 22.0, height - 18.0, rgb(coats[customer % coats.size]), radius: 9.0)
+  for step in [stride, -stride] {
+    line(pen, [feet.plus(step, 0.0), feet.plus(0.0, -26.0)], 5.0, ink)
+  }
+
+  box(
+    pen,
+    feet.plus(-11.0, -height),
+    22.0,
+    height - 18.0,
+    rgb(coats[customer % coats.size]),
+    radius: 9.0,
+  )
   disc(pen, head, 9.0, skin)
   disc(pen, head.plus(-4.0, 0.0), 1.2, ink)
   paint.oval(pen, head.plus(0.0, -6.0), 13.0, 2.5, dark_wood)
