@@ -10,7 +10,7 @@ pub type Hand = key(name: Text) | pointer(id: Int)
 pub type Phase = ready | running | over
 
 pub var round = Round(Market(season.plans[0]), :player)
-pub var motion = Motion()
+pub var motion = Motion(@round.press)
 var hands = Set<Hand>()
 var is_running = false
 

@@ -64,3 +64,12 @@ test "the stall's clock shows the share of the time that has gone" {
   )
   expect is_red == [true, true, false, false]
 }
+
+test "a puddle appears only once juice has been spilled" {
+  tab = open_game()
+  tab.key_down("space")
+  wait(4s)
+  expect not is_cider(color_in_scene(tab, 295.0, 14.0))
+  wait(2500ms)
+  expect is_cider(color_in_scene(tab, 295.0, 14.0))
+}

@@ -1,5 +1,6 @@
 // The movement that's only for show. It follows the press, and the rules never read it.
 import ../rules/press { Press }
+import ./drips { Drips }
 import ./paint { between, fraction }
 
 // A flow of this many drops a second is drawn as wide as a flow can be.
@@ -14,10 +15,11 @@ pub type Motion {
   // How far the pedals and the belt's wheel have turned, in radians.
   pub readonly crank: F64 = 0.6,
   pub readonly drive: F64 = 0.0,
+  pub readonly drips: Drips,
   bottled: Int = 0,
 }
 
-pub fn Motion.new() -> Motion { Motion {} }
+pub fn Motion.new(press: Press) -> Motion { Motion { drips: Drips(press) } }
 
 pub fn Motion.follow(edit self, press: Press, is_pedaling: Bool, seconds: F64) {
   if seconds <= 0.0 { return }
@@ -25,6 +27,7 @@ pub fn Motion.follow(edit self, press: Press, is_pedaling: Bool, seconds: F64) {
   rate = F64(press.row.drops() - @bottled) / seconds
   @flow = eased(@flow, (rate / gush).clamp(0.0, 1.0), seconds * 12.0)
   @bottled = press.row.drops()
+  @drips.follow(press, seconds)
 
   // The pedals get heavier as the load rises. They freewheel while the screw runs back.
   load = fraction(press.load)

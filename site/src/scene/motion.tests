@@ -2,7 +2,7 @@ import ../rules/layer { Recipe }
 
 test "the pedals turn while the rider works, and come to rest afterward" {
   press = Press([Recipe { apple: :pippin }], 1)
-  var motion = Motion()
+  var motion = Motion(press)
   for _ in 0..10 { motion.follow(press, true, 0.1) }
   expect motion.crank > 6.0
   for _ in 0..10 { motion.follow(press, false, 0.1) }

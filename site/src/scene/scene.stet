@@ -3,6 +3,7 @@ import browser
 import ../rules/press { Press }
 import ../rules/round { Round }
 import ./bicycle
+import ./drips
 import ./layout { Layout }
 import ./machine
 import ./motion { Motion }
@@ -33,10 +34,12 @@ pub fn draw(pen: Pen, layout: Layout, round: Round, motion: Motion) {
 
 fn draw_press(pen: Pen, press: Press, motion: Motion) {
   shapes = shape.shapes_of(press)
+  drips.draw_puddles(pen, press.spilled)
   machine.draw_back(pen)
   machine.draw_screw(pen, shapes.first()?.top else shape.stack_base, motion.drive)
   for i, layer in press.layers { stack.draw_layer(pen, layer, shapes[i], i) }
   shelf.draw(pen, press.row, motion.flow, motion.seconds)
   machine.draw_tray(pen, motion.flow.sqrt())
   machine.draw_frame(pen, fraction(press.load), motion.drive)
+  motion.drips.draw(pen)
 }
