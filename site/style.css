@@ -36,6 +36,8 @@ h1 {
   white-space: nowrap;
 }
 
+.tools { grid-area: tools; display: flex; justify-content: end; gap: 0.15rem }
+
 .stage { position: relative }
 
 canvas {

@@ -1,11 +1,13 @@
 // The page's frame, and its controls.
+import icons { Icon }
+import ./cards { Briefing, Results }
 import ./game
 import ./readouts { Coach, Ledger, Progress }
 import ./stage { Stage }
 
 view Page() {
   <main class="dark" on.keydown={key_down(event)} on.keyup={key_up(event)}>
-    <header><h1>"Easy on the Apples"</h1><Progress/></header>
+    <header><h1>"Easy on the Apples"</h1><Progress/><Tools/></header>
     <div class="stage">
       <Stage
         on.pointerdown={pointer_down(event)}
@@ -13,9 +15,27 @@ view Page() {
         on.pointerup={pointer_up(event)}
         on.pointercancel={pointer_up(event)}
       />
+      if game.round.outcome() is some(outcome) {
+        <Results outcome={outcome}/>
+      } else if game.phase == :ready {
+        <Briefing/>
+      }
     </div>
     <footer><Ledger/><Pedal/><Coach/></footer>
   </main>
+}
+
+view Tools() {
+  <div class="tools">
+    <button
+      class="ghost icon"
+      aria-label="Start over"
+      title="Start over (R)"
+      on.click={game.start_over()}
+    >
+      <Icon name={icons.rotate_ccw}/>
+    </button>
+  </div>
 }
 
 // An element with a handler for `pointermove` hears the pointer being let go, even somewhere else.
@@ -40,11 +60,18 @@ fn pointer_down(event: PointerEvent) {
 
 fn pointer_up(event: PointerEvent) { game.release(:pointer(event.id)) }
 
-// Space always means the pedal, so that it can't press whichever button was clicked last.
 fn key_down(event: KeyEvent) {
-  if event.key != " " { return }
-  event.prevent_default()
-  if not event.repeat { game.hold(:key(event.key)) }
+  if event.ctrl or event.meta or event.alt { return }
+
+  // Space always means the pedal, so it mustn't press whichever button was clicked last. Nor may an
+  // Enter that's still down from pedaling press the button that the result brings.
+  if event.key == " " or (event.key == "Enter" and event.repeat) { event.prevent_default() }
+  if event.repeat { return }
+  match event.key {
+    " " => game.hold(:key(event.key))
+    "r" | "R" => game.start_over()
+    else => return
+  }
 }
 
 fn key_up(event: KeyEvent) {

@@ -1,6 +1,6 @@
 // The state of the page, and everything that can change it.
 import ./rules/market { Market }
-import ./rules/round { Round }
+import ./rules/round { Rider, Round }
 import ./rules/season
 import ./scene/motion { Motion }
 
@@ -9,6 +9,8 @@ pub type Hand = key(name: Text) | pointer(id: Int)
 
 pub type Phase = ready | running | over
 
+// The position of the market in the season, or none for a surprise mix.
+pub var stop: Size? = 0
 pub var round = Round(Market(season.plans[0]), :player)
 pub var motion = Motion(@round.press)
 var hands = Set<Hand>()
@@ -16,12 +18,42 @@ var is_running = false
 
 pub live is_held = not @hands.is_empty()
 
+pub live next_stop: Size? = if @stop is some(stop) and stop + 1 < season.plans.size {
+  stop + 1
+} else {
+  none
+}
+
 pub live phase: Phase = if @round.outcome() is not none {
   :over
 } else if @is_running {
   :running
 } else {
   :ready
+}
+
+fn set_up(market: Market, rider: Rider) {
+  @round = Round(market, rider)
+  @motion = Motion(@round.press)
+  @hands = Set<Hand>()
+  @is_running = false
+}
+
+pub fn start_over() { set_up(copy @round.market, :player) }
+
+pub fn go_to(position: Size) {
+  @stop = position
+  set_up(Market(season.plans[position]), :player)
+}
+
+pub fn go_to_surprise() {
+  @stop = none
+  set_up(Market(season.surprise(Random.below(1_000_000_000))), :player)
+}
+
+// After the season's last market, there are only surprises.
+pub fn go_to_next() {
+  if @next_stop is some(next) { go_to(next) } else { go_to_surprise() }
 }
 
 // The clock starts with the first push on the pedal.
@@ -34,5 +66,9 @@ pub fn release(hand: Hand) { _ = @hands.swap_remove(hand) }
 
 pub fn play_frame(elapsed_ms: Size) {
   if @phase == :running { @round.advance(elapsed_ms, @is_held) }
-  @motion.follow(@round.press, @phase == :running and @round.is_pedaling, F64(min(elapsed_ms, 100)) / 1000.0)
+  @motion.follow(
+    @round.press,
+    @phase == :running and @round.is_pedaling,
+    F64(min(elapsed_ms, 100)) / 1000.0,
+  )
 }

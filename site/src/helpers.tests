@@ -11,6 +11,13 @@ pub fn open_game() -> BrowserTab {
   tab
 }
 
+// Long rounds are much quicker to draw in a small window.
+pub fn open_small_game() -> BrowserTab {
+  tab = open_game()
+  tab.resize(760, 460)
+  tab
+}
+
 pub fn pedal(tab: BrowserTab, time: Duration) {
   tab.key_down("space")
   wait(time)
@@ -34,3 +41,11 @@ pub fn ledger(tab: BrowserTab) -> List<Int> {
 
 // The bottles that are full, and the time that's left.
 pub fn progress(tab: BrowserTab) -> List<Text> { tab.texts(css(".progress dd")) }
+
+// Keeps up a rhythm until the round is over.
+pub fn play_round(tab: BrowserTab, on: Duration, off: Duration) {
+  while tab.count(css(".results")) == 0 {
+    pedal(tab, on)
+    wait(off)
+  }
+}

@@ -42,9 +42,9 @@ pub view Coach() {
     role="status"
   >
     match game.phase {
-      :ready => "The clock starts when you do."
+      :ready => "Hold Space or the button to pedal. Let go to rest."
       :running => "{coach.remark(game.round.press, game.round.is_pedaling)}"
-      :over => "The pressing is over."
+      :over => "{game.round.stars()} of 3 stars."
     }
   </p>
 }

@@ -55,7 +55,7 @@ test "the coach follows a stroke that goes on too long, and the rest after it" {
   }
 
   expect said == [
-    "The clock starts when you do.",
+    "Hold Space or the button to pedal. Let go to rest.",
     "Squeezing. Watch the bulge.",
     "Easy now. That's nearly at the pegs.",
     "Let go! The Pippin cloth is over its limit.",

@@ -1,0 +1,57 @@
+.note {
+  position: absolute;
+  inset: 1rem auto auto 1.25rem;
+  width: clamp(19rem, 31vw, 26rem);
+  max-height: calc(100% - 2rem);
+  padding: 1rem 1.25rem 1.1rem;
+  overflow: auto;
+  border-radius: 0.75rem;
+  background: var(--cream);
+  box-shadow: 0 6px 24px #2a1a1066;
+  color: var(--ink);
+}
+
+h2 { margin: 0; font: bold 1.75rem / 1.15 var(--font-heading) }
+p { margin: 0.4rem 0 0; line-height: 1.35 }
+footer { display: flex; flex-wrap: wrap; gap: 0.5rem; margin-top: 0.8rem }
+
+.kicker {
+  margin: 0;
+  color: #a5301a;
+  font-size: 0.75rem;
+  font-weight: 700;
+  letter-spacing: 0.08em;
+  text-transform: uppercase;
+}
+
+.order { font-weight: 700 }
+.lesson { font: italic 1.05rem / 1.3 var(--font-heading) }
+
+ul { margin: 0.6rem 0; padding: 0; list-style: none }
+
+li {
+  display: flex;
+  align-items: center;
+  gap: 0.6rem;
+  margin: 0;
+  padding: 0.3rem 0;
+  border-bottom: 1px solid #33200f22;
+}
+
+li strong { margin-inline-start: auto; font-variant-numeric: tabular-nums; white-space: nowrap }
+
+.star { display: flex; color: #a89878 }
+.star :global(svg) { width: 1.5rem; height: 1.5rem }
+.met .star { color: #b9760a }
+.met .star :global(svg) { fill: var(--cider) }
+
+@media (prefers-reduced-motion: no-preference) {
+  .met .star { animation: pop 0.45s backwards }
+  .met:nth-child(2) .star { animation-delay: 0.25s }
+  .met:nth-child(3) .star { animation-delay: 0.5s }
+}
+
+@keyframes pop {
+  from { scale: 0; rotate: -90deg }
+  70% { scale: 1.4 }
+}

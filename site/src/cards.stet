@@ -1,0 +1,82 @@
+// The cards that lie over the picture before and after a round.
+import icons { Icon }
+import ./game
+import ./names
+import ./rules/round { Outcome, Round }
+import ./rules/season
+
+pub view Briefing() {
+  live market = game.round.market
+
+  <section class="note light" aria-label="The order">
+    <p class="kicker">
+      if game.stop is some(stop) {
+        "Market {stop + 1} of {season.plans.size}"
+      } else {
+        "Out of season"
+      }
+    </p>
+    <h2>{@market.plan.name}</h2>
+    <p class="order">
+      "Fill {@market.bottle_count} bottles with clear cider in {game.round.seconds_left()} seconds."
+    </p>
+    <p>{@market.plan.advice}</p>
+  </section>
+}
+
+pub view Results(outcome: Outcome) {
+  live row = game.round.press.row
+  live stars = game.round.stars()
+
+  <section class="note results light" aria-label="The result">
+    <p class="kicker">{game.round.market.plan.name}</p>
+    <h2>{names.outcome(outcome)}</h2>
+    <ul>
+      <Goal is_met={@stars >= 1} name="Fill the row">
+        "{@row.full_count()} of {@row.bottles.size}"
+      </Goal>
+      <Goal is_met={@stars >= 2} name="Keep it clear">
+        "{@row.clear_count()} of {@row.bottles.size}"
+      </Goal>
+      <Goal is_met={@stars >= 3} name="And beat Gran's {names.time(game.round.market.gran_ticks)}">
+        if outcome == :filled { "{names.time(game.round.ticks)}" } else { "unfinished" }
+      </Goal>
+    </ul>
+    <p class="lesson">{lesson(game.round)}</p>
+    <footer>
+      if @stars > 0 {
+        <button class="primary" autofocus on.click={game.go_to_next()}>
+          if game.next_stop is none { "Surprise mix" } else { "Next market" }
+        </button>
+      }
+      <button class.primary={@stars == 0} autofocus={@stars == 0} on.click={game.start_over()}>
+        "Try again"
+      </button>
+    </footer>
+  </section>
+}
+
+view Goal(is_met: Bool, name: Str, children: view()) {
+  <li class.met={is_met}>
+    <span class="star" role="img" aria-label={if is_met { "Star won" } else { "Star missed" }}>
+      <Icon name={icons.star}/>
+    </span>
+    <span>{name}</span>
+    <strong>children()</strong>
+  </li>
+}
+
+// The one thing that would most improve the next try.
+fn lesson(round: Round) -> Str {
+  if round.stars() == 3 { return "Gran pretends that she wasn't watching." }
+  if round.stars() == 2 { return "Clear as a bell. Now find where the seconds went." }
+  if round.press.burst_count() > 0 {
+    return "A cloth bursts after a second and a half in the red. Let go sooner."
+  }
+
+  if round.press.row.bottles.any(bottle => not bottle.is_clear()) {
+    return "A red cloth lets pulp into the bottle. Stop just short of the pegs."
+  }
+
+  "Push until the edges go dark, and rest until they fade. Both halves count."
+}

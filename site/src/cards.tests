@@ -1,0 +1,101 @@
+import test_tabs { BrowserTab, css, role, wait }
+import ./helpers { ledger, open_small_game, pedal, play_round, progress }
+import ./rules/press { Press }
+
+with test_tabs
+
+fn heading(tab: BrowserTab) -> List<Text> { tab.texts(css(".note h2")) }
+
+fn figures(tab: BrowserTab) -> List<Text> { tab.texts(css(".results li strong")) }
+
+fn stars(tab: BrowserTab) -> Int { tab.count(role(:img, "Star won")) }
+
+test "the order is shown until the first push" {
+  tab = open_small_game()
+  expect heading(tab) == ["First Pressing"] and tab.is_visible("Market 1 of 8")
+  expect tab.is_visible("Fill 3 bottles with clear cider in 37 seconds.")
+  pedal(tab, 200ms)
+  expect heading(tab).is_empty()
+}
+
+test "a good rhythm wins three stars, and Enter goes on to the next market" {
+  set_time_limit(2m)
+  tab = open_small_game()
+  play_round(tab, 2500ms, 2s)
+
+  var press = Press(season.plans[0].stack, 3), ticks = 0
+  while not press.row.is_full() {
+    press.tick(ticks % 450 < 250)
+    ticks += 1
+  }
+
+  expect heading(tab) == ["The row is full!"] and stars(tab) == 3
+  expect figures(tab) == ["3 of 3", "3 of 3", "{ticks / 100}.{(ticks % 100).zero_pad(2)} s"]
+  expect tab.is_visible("And beat Gran's 21.77 s")
+
+  // Someone who's still pedaling doesn't lose the result.
+  tab.press("space")
+  expect stars(tab) == 3
+
+  tab.press("enter")
+  expect heading(tab) == ["Russet Fair"] and ledger(tab) == [92_000, 0, 0, 92_000]
+}
+
+test "strokes that go into the red fill the row, but cloud it" {
+  set_time_limit(2m)
+  tab = open_small_game()
+  play_round(tab, 3400ms, 2500ms)
+  expect stars(tab) == 1 and figures(tab)[..2] == ["3 of 3", "1 of 3"]
+  expect tab.has_text(css(".lesson"), "lets pulp into the bottle")
+}
+
+test "never letting go ends on the floor, and trying again brings fresh pulp" {
+  tab = open_small_game()
+  pedal(tab, 15s)
+  expect heading(tab) == ["Too much on the floor"] and stars(tab) == 0
+  expect figures(tab) == ["1 of 3", "1 of 3", "unfinished"]
+  expect not tab.is_visible("Next market")
+  tab.click("Try again")
+  expect heading(tab) == ["First Pressing"] and ledger(tab) == [75_000, 0, 0, 75_000]
+}
+
+test "the market opens on time, and nothing more can be bottled" {
+  set_time_limit(2m)
+  tab = open_small_game()
+  pedal(tab, 1s)
+  wait(35s)
+  expect heading(tab).is_empty()
+  wait(1200ms)
+  expect heading(tab) == ["The market opened without you"] and progress(tab) == ["0 of 3", "0 s"]
+  at_opening = ledger(tab)
+  pedal(tab, 2s)
+  expect ledger(tab) == at_opening
+}
+
+test "starting over in the middle of a stroke waits for a new push" {
+  tab = open_small_game()
+  tab.key_down("space")
+  wait(1s)
+  tab.press("r")
+  tab.key_repeat("space")
+  wait(2s)
+  expect progress(tab) == ["0 of 3", "37 s"] and ledger(tab)[1] == 0
+}
+
+test "Space pedals, even after a button has been clicked" {
+  tab = open_small_game()
+  tab.click("Start over")
+  pedal(tab, 1s)
+  wait(200ms)
+  expect ledger(tab)[1] > 0
+}
+
+test "an Enter that's still down from pedaling doesn't dismiss the result" {
+  tab = open_small_game()
+  tab.focus("Hold to pedal")
+  tab.key_down("enter")
+  wait(15s)
+  expect tab.is_focused("Try again")
+  tab.key_repeat("enter")
+  expect heading(tab) == ["Too much on the floor"]
+}
