@@ -1,6 +1,6 @@
 // The page's frame, and its controls.
 import icons { Icon }
-import ./cards { Briefing, Results }
+import ./cards { Card }
 import ./game
 import ./readouts { Coach, Ledger, Progress }
 import ./stage { Stage }
@@ -15,11 +15,7 @@ view Page() {
         on.pointerup={pointer_up(event)}
         on.pointercancel={pointer_up(event)}
       />
-      if game.round.outcome() is some(outcome) {
-        <Results outcome={outcome}/>
-      } else if game.phase == :ready {
-        <Briefing/>
-      }
+      <Card/>
     </div>
     <footer><Ledger/><Pedal/><Coach/></footer>
   </main>
@@ -27,6 +23,15 @@ view Page() {
 
 view Tools() {
   <div class="tools">
+    <button
+      class="ghost icon"
+      aria-label="Pause"
+      title="Pause (P)"
+      disabled={game.phase != :running}
+      on.click={game.pause()}
+    >
+      <Icon name={icons.pause}/>
+    </button>
     <button
       class="ghost icon"
       aria-label="Start over"
@@ -42,7 +47,7 @@ view Tools() {
 view Pedal() {
   <button
     class="pedal plain"
-    class.held={game.is_held}
+    class.held={game.is_held or (game.round.rider == :gran and game.is_pedaling)}
     aria-keyshortcuts="Space"
     on.pointerdown={pointer_down(event)}
     on.pointermove={}
@@ -69,6 +74,7 @@ fn key_down(event: KeyEvent) {
   if event.repeat { return }
   match event.key {
     " " => game.hold(:key(event.key))
+    "p" | "P" | "Escape" => game.toggle_pause()
     "r" | "R" => game.start_over()
     else => return
   }

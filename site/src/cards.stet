@@ -5,7 +5,20 @@ import ./names
 import ./rules/round { Outcome, Round }
 import ./rules/season
 
-pub view Briefing() {
+// While the player is riding, there's no card, so nothing can hide a cloth.
+pub view Card() {
+  if game.phase == :paused {
+    <Paused/>
+  } else if game.round.rider == :gran {
+    <Demonstration/>
+  } else if game.round.outcome() is some(outcome) {
+    <Results outcome={outcome}/>
+  } else if game.phase == :ready {
+    <Briefing/>
+  }
+}
+
+view Briefing() {
   live market = game.round.market
 
   <section class="note light" aria-label="The order">
@@ -21,10 +34,43 @@ pub view Briefing() {
       "Fill {@market.bottle_count} bottles with clear cider in {game.round.seconds_left()} seconds."
     </p>
     <p>{@market.plan.advice}</p>
+    <footer>
+      <button on.click={game.watch_gran()}><Icon name={icons.glasses}/>"Watch Gran do it"</button>
+    </footer>
   </section>
 }
 
-pub view Results(outcome: Outcome) {
+view Paused() {
+  <section class="note light" aria-label="Paused">
+    <p class="kicker">{game.round.market.plan.name}</p>
+    <h2>"Paused"</h2>
+    <p>"The press and the clock are both standing still."</p>
+    <footer>
+      <button class="primary" autofocus on.click={game.toggle_pause()}>"Carry on"</button>
+    </footer>
+  </section>
+}
+
+view Demonstration() {
+  <section class="note light" aria-label="Gran's turn">
+    <p class="kicker">{game.round.market.plan.name}</p>
+    if game.phase == :over {
+      <h2>"“There. Easy.”"</h2>
+      <p>
+        "Gran filled the row in {names.time(game.round.ticks)}. She never hurries, so she can be beaten."
+      </p>
+    } else {
+      <h2>
+        if game.round.is_pedaling { "“Push…”" } else { "“…and let it breathe.”" }
+      </h2>
+    }
+    <footer>
+      <button class="primary" autofocus on.click={game.start_over()}>"My turn"</button>
+    </footer>
+  </section>
+}
+
+view Results(outcome: Outcome) {
   live row = game.round.press.row
   live stars = game.round.stars()
 

@@ -7,7 +7,7 @@ import ./scene/motion { Motion }
 // The things that can hold the pedal down. It stays down until the last of them lets go.
 pub type Hand = key(name: Text) | pointer(id: Int)
 
-pub type Phase = ready | running | over
+pub type Phase = ready | running | paused | over
 
 // The position of the market in the season, or none for a surprise mix.
 pub var stop: Size? = 0
@@ -28,9 +28,13 @@ pub live phase: Phase = if @round.outcome() is not none {
   :over
 } else if @is_running {
   :running
+} else if @round.ticks > 0 {
+  :paused
 } else {
   :ready
 }
+
+pub live is_pedaling = @phase == :running and @round.is_pedaling
 
 fn set_up(market: Market, rider: Rider) {
   @round = Round(market, rider)
@@ -56,8 +60,31 @@ pub fn go_to_next() {
   if @next_stop is some(next) { go_to(next) } else { go_to_surprise() }
 }
 
-// The clock starts with the first push on the pedal.
+pub fn watch_gran() {
+  set_up(copy @round.market, :gran)
+  @is_running = true
+}
+
+pub fn pause() {
+  @is_running = false
+  @hands = Set<Hand>()
+}
+
+pub fn toggle_pause() {
+  if @phase == :paused { @is_running = true } else { pause() }
+}
+
+// A key that's let go in another window is never reported, and nobody there can see the cloths.
+task pause_when_away {
+  loop {
+    await Window.wait_for(["blur", "visibilitychange"])
+    pause()
+  }
+}
+
+// A push on the pedal starts the clock, ends a pause, or takes the bicycle back from Gran.
 pub fn hold(hand: Hand) {
+  if @round.rider == :gran { start_over() }
   @hands.add(hand)
   @is_running = true
 }
@@ -66,9 +93,5 @@ pub fn release(hand: Hand) { _ = @hands.swap_remove(hand) }
 
 pub fn play_frame(elapsed_ms: Size) {
   if @phase == :running { @round.advance(elapsed_ms, @is_held) }
-  @motion.follow(
-    @round.press,
-    @phase == :running and @round.is_pedaling,
-    F64(min(elapsed_ms, 100)) / 1000.0,
-  )
+  @motion.follow(@round.press, @is_pedaling, F64(min(elapsed_ms, 100)) / 1000.0)
 }

@@ -44,6 +44,8 @@ pub view Coach() {
     match game.phase {
       :ready => "Hold Space or the button to pedal. Let go to rest."
       :running => "{coach.remark(game.round.press, game.round.is_pedaling)}"
+      :paused => "Paused."
+      :over if game.round.rider == :gran => "Now you try."
       :over => "{game.round.stars()} of 3 stars."
     }
   </p>

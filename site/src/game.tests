@@ -1,0 +1,69 @@
+import test_tabs { css, wait }
+import ./helpers { ledger, open_small_game, pedal, progress }
+
+with test_tabs
+
+test "a pause stops the press and the clock, and carrying on doesn't pedal" {
+  tab = open_small_game()
+  pedal(tab, 1500ms)
+  tab.click("Pause")
+  stopped = ledger(tab)
+  wait(3s)
+  expect ledger(tab) == stopped and progress(tab) == ["0 of 3", "36 s"]
+  tab.click("Carry on")
+  wait(3s)
+  expect progress(tab) == ["0 of 3", "33 s"]
+  expect tab.is_visible("The pulp has opened up. Pedal!")
+}
+
+test "P pauses and carries on, and so does a push on the pedal" {
+  tab = open_small_game()
+  tab.press("p")
+  expect not tab.is_visible("Carry on")
+  pedal(tab, 500ms)
+  for key in ["p", "space"] {
+    tab.press("p")
+    expect tab.is_visible("Carry on")
+    tab.press(key)
+    expect not tab.is_visible("Carry on")
+  }
+}
+
+test "a cloth can't burst while the tab is hidden, and the key that was down is let go" {
+  tab = open_small_game()
+  tab.key_down("space")
+  wait(3300ms)
+  expect tab.is_visible("Let go! The Pippin cloth is over its limit.")
+  tab.hide()
+  wait(1m)
+  tab.show()
+  wait(2s)
+  tab.click("Carry on")
+  wait(3s)
+  expect ledger(tab)[2] == 0 and tab.count(css(".pedal.held")) == 0
+}
+
+test "Gran fills the row in her own time, and then hands over fresh pulp" {
+  set_time_limit(2m)
+  tab = open_small_game()
+  tab.click("Watch Gran do it")
+  wait(1s)
+  expect tab.is_visible("“Push…”") and tab.count(css(".pedal.held")) == 1
+  wait(2s)
+  expect tab.is_visible("“…and let it breathe.”") and tab.count(css(".pedal.held")) == 0
+  wait(19s)
+  expect tab.has_text(css(".note"), "Gran filled the row in 21.77 s.")
+  tab.click("My turn")
+  expect ledger(tab) == [75_000, 0, 0, 75_000] and tab.is_visible("Watch Gran do it")
+}
+
+test "pedaling takes over from Gran, but keeps none of her cider" {
+  tab = open_small_game()
+  tab.click("Watch Gran do it")
+  wait(2s)
+  expect ledger(tab)[1] > 5000
+  tab.key_down("space")
+  expect ledger(tab)[1] == 0 and tab.count(css(".note")) == 0
+  wait(1s)
+  expect ledger(tab)[1] > 0
+}
