@@ -37,6 +37,13 @@ h1 {
 }
 
 .tools { grid-area: tools; display: flex; justify-content: end; gap: 0.15rem }
+.tools button { color: var(--cream) }
+
+dialog { background: var(--cream); color: var(--ink) }
+dialog h2 { margin: 0; font: bold 1.6rem var(--font-heading) }
+
+.light button:not(.primary, .plain) { background: #ecd8ac; color: var(--ink) }
+.light button:not(.primary, .plain):hover { background: #e3c98f }
 
 .stage { position: relative }
 

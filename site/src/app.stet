@@ -2,8 +2,19 @@
 import icons { Icon }
 import ./cards { Card }
 import ./game
+import ./markets { Markets }
 import ./readouts { Coach, Ledger, Progress }
 import ./stage { Stage }
+
+type Sheet = markets
+
+var sheet: Sheet? = none
+
+// A dialog covers the press, so the game has to wait.
+fn open(which: Sheet) {
+  game.pause()
+  @sheet = which
+}
 
 view Page() {
   <main class="dark" on.keydown={key_down(event)} on.keyup={key_up(event)}>
@@ -18,11 +29,15 @@ view Page() {
       <Card/>
     </div>
     <footer><Ledger/><Pedal/><Coach/></footer>
+    if @sheet == :markets { <Markets on.close={@sheet = none}/> }
   </main>
 }
 
 view Tools() {
   <div class="tools">
+    <button class="ghost" aria-label="Markets" on.click={open(:markets)}>
+      <Icon name={icons.store}/><span class="wide-only">"Markets"</span>
+    </button>
     <button
       class="ghost icon"
       aria-label="Pause"

@@ -1,5 +1,7 @@
 // The state of the page, and everything that can change it.
+import storage
 import ./rules/market { Market }
+import ./rules/records { Best, Records }
 import ./rules/round { Rider, Round }
 import ./rules/season
 import ./scene/motion { Motion }
@@ -9,9 +11,12 @@ pub type Hand = key(name: Text) | pointer(id: Int)
 
 pub type Phase = ready | running | paused | over
 
+live saved = storage.slot("records", Records {})
+pub live records = @saved.value
+
 // The position of the market in the season, or none for a surprise mix.
-pub var stop: Size? = 0
-pub var round = Round(Market(season.plans[0]), :player)
+pub var stop: Size? = @records.place_in(season.plans)
+pub var round = Round(Market(season.plans[@stop else 0]), :player)
 pub var motion = Motion(@round.press)
 var hands = Set<Hand>()
 var is_running = false
@@ -92,6 +97,17 @@ pub fn hold(hand: Hand) {
 pub fn release(hand: Hand) { _ = @hands.swap_remove(hand) }
 
 pub fn play_frame(elapsed_ms: Size) {
-  if @phase == :running { @round.advance(elapsed_ms, @is_held) }
+  if @phase == :running {
+    @round.advance(elapsed_ms, @is_held)
+    if @phase == :over { keep_result() }
+  }
+
   @motion.follow(@round.press, @is_pedaling, F64(min(elapsed_ms, 100)) / 1000.0)
+}
+
+fn keep_result() {
+  if @stop is none or @round.rider == :gran { return }
+  name = copy @round.market.plan.name
+  best = Best { stars: @round.stars(), ticks: @round.ticks }
+  @saved.change(it => it.add(name, best))
 }

@@ -1,0 +1,64 @@
+// The list of markets, with the player's best at each.
+import icons { Icon }
+import widgets/dialog
+import ./game
+import ./names
+import ./rules/market { Plan }
+import ./rules/season
+
+pub view Markets(on.close) {
+  live total = season.plans.sum(plan => Int(game.records.stars_at(plan.name)))
+
+  <dialog.Dialog class="markets light" aria-label="The season" on.close={on.close()}>
+    <header>
+      <h2>"The season"</h2>
+      <p>"{@total} of {3 * season.plans.size} stars"</p>
+    </header>
+    <ol>
+      for position, plan in season.plans key position {
+        <li>
+          <Tile
+            plan={plan}
+            is_current={game.stop == position}
+            on.pick={
+              game.go_to(position)
+              on.close()
+            }
+          />
+        </li>
+      }
+    </ol>
+    <footer>
+      <button
+        on.click={
+          game.go_to_surprise()
+          on.close()
+        }
+      >
+        <Icon name={icons.dices}/>"Surprise mix"
+      </button>
+      <button on.click={on.close()}>"Close"</button>
+    </footer>
+  </dialog.Dialog>
+}
+
+view Tile(plan: Plan, is_current: Bool, on.pick) {
+  live stars = game.records.stars_at(plan.name)
+
+  <button class="plain tile" aria-current={is_current} autofocus={is_current} on.click={on.pick()}>
+    <span class="layers" aria-hidden="true">
+      for i, recipe in plan.stack key i { <span class="apple-{recipe.apple.name}"></span> }
+    </span>
+    <strong>{plan.name}</strong>
+    <span class="stars" role="img" aria-label="{@stars} of 3 stars">
+      for star in 1..=3 { <span class.won={star <= @stars}>"★"</span> }
+    </span>
+    <small>
+      if game.records.best.get(plan.name) is some(best) {
+        "{names.time(best.ticks)}"
+      } else {
+        "Not filled yet"
+      }
+    </small>
+  </button>
+}

@@ -1,0 +1,86 @@
+import test_tabs { BrowserTab, css, role, wait }
+import ./helpers { ledger, open_small_game, pedal, play_round, progress }
+
+with test_tabs
+
+fn times(tab: BrowserTab) -> List<Text> { tab.texts(css(".tile small")) }
+
+fn pick(tab: BrowserTab, name: Str) {
+  tab.click("Markets")
+  tab.click(css(".tile strong", text: name))
+}
+
+test "a win is kept over a reload, and the player picks up at the next market" {
+  set_time_limit(2m)
+  tab = open_small_game()
+  play_round(tab, 2500ms, 2s)
+  time = tab.texts(css(".results li strong"))[2]
+  tab.reload()
+  expect tab.is_visible("Market 2 of 8")
+  tab.click("Markets")
+  expect times(tab)[..2] == [time, "Not filled yet"] and tab.is_visible("3 of 24 stars")
+}
+
+test "Gran's cider earns the player nothing" {
+  set_time_limit(2m)
+  tab = open_small_game()
+  tab.click("Watch Gran do it")
+  wait(23s)
+  expect tab.is_visible("Now you try.")
+  tab.click("Markets")
+  expect tab.is_visible("0 of 24 stars")
+}
+
+test "each market shows its own stars and time" {
+  tab = open_small_game()
+  saved =
+    `{"best":{"Russet Fair":{"stars":2,"ticks":3105},"Harvest Home":{"stars":3,"ticks":4700}}}`
+  tab.store(:local, "records", saved)
+  tab.click("Markets")
+  expect times(tab).filter(time => time != "Not filled yet") == ["31.05 s", "47.00 s"]
+  expect tab.count(css("li:nth-child(2) .won")) == 2 and tab.count(css("li:nth-child(8) .won")) == 3
+  expect tab.is_visible("5 of 24 stars")
+}
+
+test "a damaged record doesn't stop the game" {
+  tab = open_small_game()
+  tab.store(:local, "records", `{"best":{"First Pressing":{"stars":9,"ticks":-1}}}`)
+  tab.reload()
+  expect tab.is_visible("Market 1 of 8")
+}
+
+test "picking a market in the middle of a round sets up its stack" {
+  tab = open_small_game()
+  pedal(tab, 1s)
+  pick(tab, "Harvest Home")
+  wait(300ms)
+
+  // That's five rings each of 4600, 5200, 3800, 5600 and 6200 drops.
+  expect ledger(tab) == [127_000, 0, 0, 127_000] and progress(tab) == ["0 of 7", "57 s"]
+}
+
+test "nothing moves behind the list, even if Space is pressed" {
+  tab = open_small_game()
+  pedal(tab, 1500ms)
+  tab.click("Markets")
+  stopped = ledger(tab)
+  tab.focus("Close")
+  tab.key_down("space")
+  wait(3s)
+  expect tab.count(role(:dialog)) == 1 and ledger(tab) == stopped
+}
+
+test "a surprise mix is new each time, but starting over keeps it" {
+  tab = open_small_game()
+  var totals = Set<Int>()
+  for _ in 0..3 {
+    tab.click("Markets")
+    tab.click("Surprise mix")
+    total = ledger(tab)[3]
+    tab.click("Start over")
+    expect ledger(tab)[3] == total and tab.is_visible("Out of season")
+    totals.add(total)
+  }
+
+  expect totals.size == 3
+}
