@@ -1,5 +1,6 @@
 // The cards that lie over the picture before and after a round.
 import icons { Icon }
+import ./chart { PaceChart }
 import ./game
 import ./names
 import ./rules/round { Outcome, Round }
@@ -88,6 +89,7 @@ view Results(outcome: Outcome) {
         if outcome == :filled { "{names.time(game.round.ticks)}" } else { "unfinished" }
       </Goal>
     </ul>
+    <PaceChart round={game.round}/>
     <p class="lesson">{lesson(game.round)}</p>
     <footer>
       if @stars > 0 {

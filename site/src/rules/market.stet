@@ -2,6 +2,7 @@
 import ./gran
 import ./layer { Recipe }
 import ./level { percent, ticks_per_second }
+import ./logbook { Logbook }
 import ./press { Press }
 
 pub const most_bottles = 8
@@ -10,16 +11,23 @@ pub const most_bottles = 8
 // `allowance` percent of the time that Gran needs.
 pub data Plan { name: Text, advice: Text, stack: List<Recipe>, seconds: Size, allowance: Size }
 
-pub data Market { plan: Plan, bottle_count: Size, gran_ticks: Size, opening_tick: Size }
+pub data Market {
+  plan: Plan,
+  bottle_count: Size,
+  gran_ticks: Size,
+  gran_log: Logbook,
+  opening_tick: Size,
+}
 
 // Has Gran rehearse the plan, and orders as many bottles as she fills. So the order is never more
 // than the stack can give.
 pub fn Market.new(plan: Plan) -> Market {
   var press = Press(plan.stack, most_bottles), is_pedaling = false
-  var bottle_count: Size = 0, gran_ticks: Size = 0
+  var bottle_count: Size = 0, gran_ticks: Size = 0, gran_log = Logbook {}
   for tick in 1..=plan.seconds * ticks_per_second {
     is_pedaling = gran.pedals(press, is_pedaling)
     press.tick(is_pedaling)
+    gran_log.note(tick, press, is_pedaling)
     if press.row.full_count() > bottle_count {
       bottle_count = press.row.full_count()
       gran_ticks = tick
@@ -27,5 +35,11 @@ pub fn Market.new(plan: Plan) -> Market {
   }
 
   seconds_allowed = percent(gran_ticks, plan.allowance).ceil_div(ticks_per_second)
-  Market { plan, bottle_count, gran_ticks, opening_tick: seconds_allowed * ticks_per_second }
+  Market {
+    plan,
+    bottle_count,
+    gran_ticks,
+    gran_log,
+    opening_tick: seconds_allowed * ticks_per_second,
+  }
 }

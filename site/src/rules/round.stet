@@ -2,6 +2,7 @@
 import ./bottles { drops_per_bottle }
 import ./gran
 import ./level { tick_ms, ticks_per_second }
+import ./logbook { Logbook }
 import ./market { Market }
 import ./press { Press }
 
@@ -19,6 +20,7 @@ pub type Round {
   pub readonly press: Press,
   pub readonly ticks: Size = 0,
   pub readonly is_pedaling: Bool = false,
+  pub readonly log: Logbook = Logbook {},
   // Time that has passed, but doesn't yet make a whole tick.
   spare_ms: Size = 0,
 }
@@ -94,4 +96,5 @@ fn Round.tick(edit self, is_button_held: Bool) {
 
   @press.tick(@is_pedaling)
   @ticks += 1
+  @log.note(@ticks, @press, @is_pedaling)
 }
