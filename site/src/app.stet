@@ -4,6 +4,7 @@ import ./cards { Card }
 import ./game
 import ./markets { Markets }
 import ./readouts { Coach, Ledger, Progress }
+import ./sound
 import ./stage { Stage }
 
 type Sheet = markets
@@ -55,6 +56,15 @@ view Tools() {
     >
       <Icon name={icons.rotate_ccw}/>
     </button>
+    <button
+      class="ghost icon"
+      aria-label="Mute"
+      title="Mute (M)"
+      aria-pressed={sound.is_muted}
+      on.click={sound.toggle()}
+    >
+      <Icon name={if sound.is_muted { icons.volume_x } else { icons.volume_2 }}/>
+    </button>
   </div>
 }
 
@@ -90,6 +100,7 @@ fn key_down(event: KeyEvent) {
   match event.key {
     " " => game.hold(:key(event.key))
     "p" | "P" | "Escape" => game.toggle_pause()
+    "m" | "M" => sound.toggle()
     "r" | "R" => game.start_over()
     else => return
   }

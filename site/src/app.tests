@@ -46,3 +46,13 @@ test "with two fingers on it, the pedal stays down until both are gone" {
   tab.cancel_touch()
   expect not is_pedal_down(tab)
 }
+
+test "muting is remembered, and M undoes it" {
+  tab = open_game()
+  expect tab.attribute("Mute", "aria-pressed") == "false"
+  tab.click("Mute")
+  tab.reload()
+  expect tab.attribute("Mute", "aria-pressed") == "true"
+  tab.press("m")
+  expect tab.attribute("Mute", "aria-pressed") == "false"
+}

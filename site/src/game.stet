@@ -1,10 +1,12 @@
 // The state of the page, and everything that can change it.
 import storage
+import ./cues
 import ./rules/market { Market }
 import ./rules/records { Best, Records }
 import ./rules/round { Rider, Round }
 import ./rules/season
 import ./scene/motion { Motion }
+import ./sound
 
 // The things that can hold the pedal down. It stays down until the last of them lets go.
 pub type Hand = key(name: Text) | pointer(id: Int)
@@ -67,6 +69,11 @@ pub fn go_to_next() {
 
 pub fn watch_gran() {
   set_up(copy @round.market, :gran)
+  run()
+}
+
+fn run() {
+  sound.wake()
   @is_running = true
 }
 
@@ -76,7 +83,7 @@ pub fn pause() {
 }
 
 pub fn toggle_pause() {
-  if @phase == :paused { @is_running = true } else { pause() }
+  if @phase == :paused { run() } else { pause() }
 }
 
 // A key that's let go in another window is never reported, and nobody there can see the cloths.
@@ -91,14 +98,18 @@ task pause_when_away {
 pub fn hold(hand: Hand) {
   if @round.rider == :gran { start_over() }
   @hands.add(hand)
-  @is_running = true
+  run()
 }
 
-pub fn release(hand: Hand) { _ = @hands.swap_remove(hand) }
+pub fn release(hand: Hand) {
+  if @hands.swap_remove(hand) { sound.wake() }
+}
 
 pub fn play_frame(elapsed_ms: Size) {
   if @phase == :running {
+    before = cues.tally(@round)
     @round.advance(elapsed_ms, @is_held)
+    for cue in cues.since(before, @round) { sound.play(cue) }
     if @phase == :over { keep_result() }
   }
 
