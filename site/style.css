@@ -45,7 +45,7 @@ dialog h2 { margin: 0; font: bold 1.6rem var(--font-heading) }
 .light button:not(.primary, .plain) { background: #ecd8ac; color: var(--ink) }
 .light button:not(.primary, .plain):hover { background: #e3c98f }
 
-.stage { position: relative }
+.stage { position: relative; container-type: size }
 
 canvas {
   position: absolute;
@@ -86,4 +86,31 @@ main > footer {
   translate: 0 4px;
   background: var(--cider);
   box-shadow: 0 1px 0 #a9650a;
+}
+
+/* On a narrow screen, the figures get rows of their own and the pedal is under a thumb. */
+@media (max-width: 56rem) and (min-height: 32rem), (max-width: 38rem) {
+  main > header {
+    grid-template: "title tools" "progress progress" / 1fr auto;
+    gap: 0;
+    padding: 0.3rem 0.4rem 0.2rem 0.75rem;
+  }
+
+  h1 { font-size: clamp(0.95rem, 4.6vw, 1.4rem) }
+  .tools { gap: 0 }
+  .tools button { min-width: 2.2rem; padding-inline: 0.4rem }
+
+  main > footer {
+    grid-template: "coach" 1.4rem "pedal" "ledger" / minmax(0, 1fr);
+    padding: 0.5rem 0.75rem 0.6rem;
+  }
+
+  .pedal { margin-bottom: 0.25rem }
+}
+
+@media (max-height: 32rem) and (min-width: 38rem) {
+  main > header { padding: 0 0.75rem }
+  main > footer { grid-template-columns: 1.3fr 10rem 1fr; gap: 1rem; padding: 0.3rem 0.75rem 0.5rem }
+  h1 { font-size: 1.05rem }
+  .pedal { height: 2.6rem; font-size: 1.1rem }
 }

@@ -2,12 +2,13 @@
 import icons { Icon }
 import ./cards { Card }
 import ./game
+import ./help { Help }
 import ./markets { Markets }
 import ./readouts { Coach, Ledger, Progress }
 import ./sound
 import ./stage { Stage }
 
-type Sheet = markets
+type Sheet = markets | help
 
 var sheet: Sheet? = none
 
@@ -31,6 +32,7 @@ view Page() {
     </div>
     <footer><Ledger/><Pedal/><Coach/></footer>
     if @sheet == :markets { <Markets on.close={@sheet = none}/> }
+    if @sheet == :help { <Help on.close={@sheet = none}/> }
   </main>
 }
 
@@ -64,6 +66,9 @@ view Tools() {
       on.click={sound.toggle()}
     >
       <Icon name={if sound.is_muted { icons.volume_x } else { icons.volume_2 }}/>
+    </button>
+    <button class="ghost icon" aria-label="How to play" title="How to play" on.click={open(:help)}>
+      <Icon name={icons.circle_help}/>
     </button>
   </div>
 }

@@ -38,7 +38,9 @@ test "the pedal comes up when the pointer is let go somewhere else" {
 test "with two fingers on it, the pedal stays down until both are gone" {
   tab = test_tabs.open_blank_tab()
   tab.add_touch_screen()
+  tab.resize(390, 760)
   tab.visit("/")
+  tab.set_frame_rate(10)
   tab.finger_down("Hold to pedal", 20.0, 20.0, finger: 1)
   tab.finger_down("Hold to pedal", 90.0, 20.0, finger: 2)
   tab.finger_up(finger: 1)
@@ -55,4 +57,23 @@ test "muting is remembered, and M undoes it" {
   expect tab.attribute("Mute", "aria-pressed") == "true"
   tab.press("m")
   expect tab.attribute("Mute", "aria-pressed") == "false"
+}
+
+test "the help pauses the game, and closes again" {
+  tab = open_game()
+  helpers.pedal(tab, 500ms)
+  tab.click("How to play")
+  expect tab.is_visible("Reading the stack")
+  tab.click("Got it")
+  expect not tab.is_visible("Reading the stack") and tab.is_visible("Carry on")
+}
+
+test "on a phone, held either way, the page fits and the pedal is on the screen" {
+  tab = open_game()
+  for (width, height) in [(320, 568), (390, 760), (667, 375), (844, 390)] {
+    tab.resize(width, height)
+    pedal = tab.bounding_box("Hold to pedal")
+    expect not tab.overflows_horizontally(css("html"))
+    expect pedal.y + pedal.height <= F64(height) and tab.bounding_box(css("canvas")).height > 250.0
+  }
 }

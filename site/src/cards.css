@@ -1,7 +1,7 @@
 .note {
   position: absolute;
-  inset: 1rem auto auto 1.25rem;
-  width: clamp(19rem, 31vw, 26rem);
+  inset: min(1rem, 2.5cqh) auto auto 1.25rem;
+  width: clamp(16rem, 31vw, 26rem);
   max-height: calc(100% - 2rem);
   padding: 1rem 1.25rem 1.1rem;
   overflow: auto;
@@ -44,6 +44,36 @@ li strong { margin-inline-start: auto; font-variant-numeric: tabular-nums; white
 .star :global(svg) { width: 1.5rem; height: 1.5rem }
 .met .star { color: #b9760a }
 .met .star :global(svg) { fill: var(--cider) }
+
+/* In the scene's tall layout, a card lies along the bottom so that the stack can still be seen. */
+@container (aspect-ratio < 1.15) {
+  .note {
+    inset: auto 0.5rem 0.5rem;
+    width: auto;
+    max-width: 30rem;
+    max-height: calc(100% - 1rem);
+    margin-inline: auto;
+    padding: 0.7rem 1rem 0.8rem;
+  }
+
+  /* This leaves room for Gran, who is in the bottom left corner. */
+  .note.aside { left: 52%; margin: 0 }
+  .aside h2 { font-size: 1.2rem }
+}
+
+@container (height < 34rem) {
+  .note { padding: 0.7rem 1rem 0.8rem }
+  h2 { font-size: 1.35rem }
+  footer { margin-top: 0.5rem }
+}
+
+/* A phone on its side has no room for the chart. */
+@container (height < 26rem) {
+  .note { max-height: calc(100% - 1rem); font-size: 0.85rem }
+  .note :global(figure) { display: none }
+  li { padding: 0.1rem 0 }
+  .lesson { font-size: 0.95rem }
+}
 
 @media (prefers-reduced-motion: no-preference) {
   .met .star { animation: pop 0.45s backwards }

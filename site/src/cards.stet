@@ -53,7 +53,7 @@ view Paused() {
 }
 
 view Demonstration() {
-  <section class="note light" aria-label="Gran's turn">
+  <section class="note aside light" aria-label="Gran's turn">
     <p class="kicker">{game.round.market.plan.name}</p>
     if game.phase == :over {
       <h2>"“There. Easy.”"</h2>

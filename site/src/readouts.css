@@ -7,6 +7,7 @@ dd { margin: 0; font-weight: 600; font-variant-numeric: tabular-nums; white-spac
 .spilled { --tint: #ff7a66 }
 
 .ledger { grid-area: ledger; max-width: 26rem }
+.ledger dl { gap: 0.5rem }
 .ledger dl > div { flex: 1 }
 .ledger dl > div:last-child { text-align: end }
 .ledger dd { color: var(--tint, inherit) }
@@ -32,3 +33,13 @@ dd { margin: 0; font-weight: 600; font-variant-numeric: tabular-nums; white-spac
 }
 
 .urgent, .urgent dd { color: #ff8a75; font-weight: bold }
+
+@media (max-width: 56rem) and (min-height: 32rem), (max-width: 38rem) {
+  .ledger { max-width: none }
+  .coach { font-size: clamp(0.85rem, 4vw, 1.15rem); text-align: center }
+}
+
+@media (max-height: 32rem) {
+  .progress { gap: 0.75rem }
+  .coach { font-size: 0.95rem }
+}

@@ -71,7 +71,7 @@ fn draw_head(pen: Pen, rider: Rider, effort: F64) {
   disc(pen, at(21.0, 2.0), 4.5, outfit.skin)
   disc(pen, at(5.0, 7.0), 5.5, rgb(0xe2503c).faded(between(0.25, 0.8, effort)))
   oval(pen, at(12.0, -3.0), 2.2, between(2.6, 1.0, effort), ink)
-  oval(pen, at(15.0, 11.0), 3.2, between(1.0, 3.2, effort), rgb(0x7a2a1c), tilt: -0.3)
+  draw_mouth(pen, effort)
   match rider {
     :player => draw_straw_hat(pen)
     :gran => {
@@ -81,6 +81,13 @@ fn draw_head(pen: Pen, rider: Rider, effort: F64) {
       line(pen, [at(6.0, -4.0), at(-10.0, -6.0)], 1.6, ink)
     }
   }
+}
+
+// The rider smiles at rest, and puffs at work.
+fn draw_mouth(pen: Pen, effort: F64) {
+  lips = rgb(0x7a2a1c)
+  if effort > 0.4 { return oval(pen, at(15.0, 11.0), 3.0, 3.4 * effort, lips) }
+  line(pen, [at(10.0, 9.0), at(13.0, 12.0), at(18.0, 11.5)], 1.8, lips)
 }
 
 fn draw_straw_hat(pen: Pen) {

@@ -1,0 +1,34 @@
+// How to read the stack, and the keys.
+import widgets/dialog
+
+pub view Help(on.close) {
+  <dialog.Dialog class="help light" aria-label="How to play" on.close={on.close()}>
+    <h2>"Reading the stack"</h2>
+    <p>"Hold to pedal, and let go to rest. Fill every bottle before the market opens."</p>
+    <ul>
+      <Sign look="open" name="Light edges.">
+        "The pulp is open, and a squeeze will get juice out."
+      </Sign>
+      <Sign look="sealed" name="Dark edges.">
+        "The pulp is packed tight, and the juice is trapped. Rest, and it seeps outward as the edges fade."
+      </Sign>
+      <Sign look="tearing" name="Red, and past its pegs.">
+        "Half a second of this clouds a bottle. A second and a half on end bursts the cloth."
+      </Sign>
+    </ul>
+    <p class="keys">
+      <span><kbd>"Space"</kbd>" pedal"</span>
+      <span><kbd>"P"</kbd>" pause"</span>
+      <span><kbd>"R"</kbd>" start over"</span>
+      <span><kbd>"M"</kbd>" mute"</span>
+    </p>
+    <footer><button class="primary" on.click={on.close()}>"Got it"</button></footer>
+  </dialog.Dialog>
+}
+
+view Sign(look: Literal, name: Str, children: view()) {
+  <li>
+    <span class="picture" aria-hidden="true"><span class={look}></span></span>
+    <span><strong>"{name} "</strong>children()</span>
+  </li>
+}
