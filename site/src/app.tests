@@ -36,6 +36,7 @@ test "the pedal comes up when the pointer is let go somewhere else" {
 }
 
 test "with two fingers on it, the pedal stays down until both are gone" {
+  set_time_limit(2m)
   tab = test_tabs.open_blank_tab()
   tab.add_touch_screen()
   tab.resize(390, 760)

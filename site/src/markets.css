@@ -33,7 +33,7 @@ li { margin: 0 }
 .layers { display: grid; align-content: end; gap: 2px; height: 3.2rem; margin-bottom: 0.4rem }
 .layers span { width: 3.6rem; height: 0.5rem; border-radius: 0.25rem }
 
-.apple-pippin { background: #e8892b }
+.apple-pippin { background: #e0682b }
 .apple-russet { background: #a4763a }
 .apple-bramley { background: #74a838 }
 .apple-mcintosh { background: #c42f35 }

@@ -87,6 +87,5 @@ fn draw_cork_and_label(pen: Pen, bottle: Bottle) {
   box(pen, at(-6.0, -108.0), 12.0, 17.0, paint.pale_wood)
   if not bottle.is_clear() { return }
   box(pen, at(-15.0, -46.0), 30.0, 26.0, cream)
-  disc(pen, at(0.0, -31.0), 7.0, rgb(0xc9362b))
-  paint.oval(pen, at(3.5, -40.0), 4.0, 2.0, rgb(0x4c8a3a), tilt: -0.6)
+  paint.apple(pen, at(0.0, -31.0), 7.5, rgb(0xc9362b))
 }

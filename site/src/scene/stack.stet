@@ -21,6 +21,7 @@ pub fn draw_layer(pen: Pen, layer: Layer, shape: Shape, position: Int) {
   trace_outline(pen, shape)
   fill_with_pulp(pen, layer.pulp, shape)
   draw_cloth(pen, layer.cloth)
+  draw_peel(pen, paint.peel(layer.pulp.apple), shape, position)
   draw_beads(pen, layer.pulp, shape, position)
   if layer.cloth.weave == :patched { draw_patches(pen, shape) }
   for side in [-1.0, 1.0] {
@@ -82,6 +83,20 @@ fn draw_cloth(pen: Pen, cloth: Cloth) {
   pen.set_line_dash(List<F64>())
 }
 
+// Flecks of peel tell the apples apart. They stay clear of the edges, which the player has to read.
+fn draw_peel(pen: Pen, color: Color, shape: Shape, position: Int) {
+  pen.begin_path()
+  for fleck in 0..26 {
+    across = (F64(fleck) / 25.0 - 0.5) * shape.reach() * 1.4
+    center = at(across, (height_in_layer(fleck, 2, position) - 0.5) * (shape.height - 18.0))
+    tilt = scatter(fleck, position) * tau
+    pen.move_to(center.x, center.y)
+    pen.ellipse(center.x, center.y, 5.5, 2.2, tilt, 0, tau)
+  }
+
+  paint.fill(pen, color.faded(0.8))
+}
+
 // A bead marks every 800th drop, counting out from the core. As the juice moves the marks move with
 // it, so what the player sees seeping is the real flow.
 fn draw_beads(pen: Pen, pulp: Pulp, shape: Shape, position: Int) {
@@ -92,7 +107,7 @@ fn draw_beads(pen: Pen, pulp: Pulp, shape: Shape, position: Int) {
       out = (F64(index) + F64(bead * drops_per_bead - inside) / F64(ring.drops)) / F64(ring_count)
       for side in [-1, 1] {
         x = F64(side) * out * (shape.reach() - 9.0)
-        y = (bead_height(bead, side, position) - 0.5) * (shape.height - 16.0)
+        y = (height_in_layer(bead, side, position) - 0.5) * (shape.height - 16.0)
           * (1.0 - out.powi(6) * 0.8)
         pen.move_to(x, y)
         pen.arc(x, y, 2.4, 0, tau)
@@ -105,9 +120,9 @@ fn draw_beads(pen: Pen, pulp: Pulp, shape: Shape, position: Int) {
   paint.fill(pen, rgb(0xffee9c))
 }
 
-// Stepping by the golden ratio spreads the beads evenly from the top of a layer to the bottom.
-fn bead_height(bead: Int, side: Int, position: Int) -> F64 {
-  (F64(bead) * 0.618 + scatter(position, side) + 0.15 * scatter(bead, position)).floor_mod(1.0)
+// Stepping by the golden ratio spreads things evenly from the top of a layer to the bottom.
+fn height_in_layer(index: Int, salt: Int, position: Int) -> F64 {
+  (F64(index) * 0.618 + scatter(position, salt) + 0.15 * scatter(index, position)).floor_mod(1.0)
 }
 
 fn draw_patches(pen: Pen, shape: Shape) {
@@ -154,7 +169,7 @@ fn draw_rip(pen: Pen, shape: Shape, side: F64) {
 
 // The tag names the apples. While the cloth is tearing, it fills with red until the burst.
 fn draw_tag(pen: Pen, layer: Layer) {
-  (corner, width, height) = (at(-44.0, -10.0), 88.0, 20.0)
+  (corner, width, height) = (at(-50.0, -10.0), 100.0, 20.0)
   if layer.cloth.is_tearing() {
     box(pen, corner, width, height, ink)
     box(pen, corner, width * F64(layer.cloth.ticks_over) / F64(ticks_to_burst), height, alarm)
@@ -163,7 +178,8 @@ fn draw_tag(pen: Pen, layer: Layer) {
     box(pen, corner, width, height, ink.faded(0.8))
     paint.label(pen, "Burst", at(0.0, 1.0), 14.0, cream)
   } else {
-    box(pen, corner, width, height, cream.faded(0.85))
-    paint.label(pen, names.apple(layer.pulp.apple), at(0.0, 1.0), 14.0, ink)
+    box(pen, corner, width, height, cream)
+    paint.apple(pen, at(-38.0, 1.5), 6.5, paint.peel(layer.pulp.apple))
+    paint.label(pen, names.apple(layer.pulp.apple), at(10.0, 1.0), 14.0, ink)
   }
 }
