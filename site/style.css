@@ -82,6 +82,8 @@ main > footer {
   text-align: center;
 }
 
+.pedal.idle { opacity: 0.35 }
+
 .pedal.held {
   translate: 0 4px;
   background: var(--cider);

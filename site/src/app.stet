@@ -77,6 +77,7 @@ view Tools() {
 view Pedal() {
   <button
     class="pedal plain"
+    class.idle={game.phase == :over and game.round.rider == :player}
     class.held={game.is_held or (game.round.rider == :gran and game.is_pedaling)}
     aria-keyshortcuts="Space"
     on.pointerdown={pointer_down(event)}

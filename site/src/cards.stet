@@ -57,9 +57,7 @@ view Demonstration() {
     <p class="kicker">{game.round.market.plan.name}</p>
     if game.phase == :over {
       <h2>"“There. Easy.”"</h2>
-      <p>
-        "Gran filled the row in {names.time(game.round.ticks)}. She never hurries, so she can be beaten."
-      </p>
+      <p>"Gran filled the row in {names.time(game.round.ticks)}, without hurrying."</p>
     } else {
       <h2>
         if game.round.is_pedaling { "“Push…”" } else { "“…and let it breathe.”" }

@@ -31,7 +31,7 @@ test "a good rhythm wins three stars, and Enter goes on to the next market" {
 
   expect heading(tab) == ["The row is full!"] and stars(tab) == 3
   expect figures(tab) == ["3 of 3", "3 of 3", "{ticks / 100}.{(ticks % 100).zero_pad(2)} s"]
-  expect tab.is_visible("And beat Gran's 21.77 s")
+  expect tab.is_visible("And beat Gran's 21.77 s") and tab.is_visible("Time to spare")
 
   // Someone who's still pedaling doesn't lose the result.
   tab.press("space")

@@ -25,13 +25,17 @@ pub view Ledger() {
 
 pub view Progress() {
   live seconds = game.round.seconds_left()
+  live is_filled = game.round.outcome() == :filled
 
   <dl class="progress">
     <div>
       <dt>"Bottles"</dt>
       <dd>"{game.round.press.row.full_count()} of {game.round.market.bottle_count}"</dd>
     </div>
-    <div class.urgent={@seconds <= 10}><dt>"Market opens in"</dt><dd>"{@seconds} s"</dd></div>
+    <div class.urgent={@seconds <= 10 and not @is_filled}>
+      <dt>if @is_filled { "Time to spare" } else { "Market opens in" }</dt>
+      <dd>"{@seconds} s"</dd>
+    </div>
   </dl>
 }
 

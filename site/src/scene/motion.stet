@@ -15,6 +15,8 @@ pub type Motion {
   // How far the pedals and the belt's wheel have turned, in radians.
   pub readonly crank: F64 = 0.6,
   pub readonly drive: F64 = 0.0,
+  // This goes from 0 to 1 in the moments after the row has been filled.
+  pub readonly triumph: F64 = 0.0,
   pub readonly drips: Drips,
   bottled: Int = 0,
 }
@@ -28,6 +30,7 @@ pub fn Motion.follow(edit self, press: Press, is_pedaling: Bool, seconds: F64) {
   @flow = eased(@flow, (rate / gush).clamp(0.0, 1.0), seconds * 12.0)
   @bottled = press.row.drops()
   @drips.follow(press, seconds)
+  if press.row.is_full() { @triumph = min(@triumph + seconds / 2.5, 1.0) }
 
   // The pedals get heavier as the load rises. They freewheel while the screw runs back.
   load = fraction(press.load)

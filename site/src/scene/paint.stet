@@ -120,15 +120,25 @@ pub fn label(pen: Pen, words: Str, center: Point, size: F64, color: Color) {
 
 // The color of each apple's skin. markets.css has the same ones.
 pub table peel(kind: Apple) -> Color {
-  :pippin => rgb(0xe0682b)
-  :russet => rgb(0xa4763a)
-  :bramley => rgb(0x74a838)
+  :pippin   => rgb(0xe0682b)
+  :russet   => rgb(0xa4763a)
+  :bramley  => rgb(0x74a838)
   :mcintosh => rgb(0xc42f35)
   :windfall => rgb(0x6f4f35)
-  :crab => rgb(0xb8477e)
+  :crab     => rgb(0xb8477e)
 }
 
 pub fn apple(pen: Pen, center: Point, radius: F64, skin: Color) {
-  for side in [-1.0, 1.0] { oval(pen, center.plus(side * radius * 0.3, 0.0), radius * 0.75, radius * 0.95, skin) }
-  oval(pen, center.plus(radius * 0.5, radius * -1.2), radius * 0.55, radius * 0.28, rgb(0x4c8a3a), tilt: -0.6)
+  for side in [-1.0, 1.0] {
+    oval(pen, center.plus(side * radius * 0.3, 0.0), radius * 0.75, radius * 0.95, skin)
+  }
+
+  oval(
+    pen,
+    center.plus(radius * 0.5, radius * -1.2),
+    radius * 0.55,
+    radius * 0.28,
+    rgb(0x4c8a3a),
+    tilt: -0.6,
+  )
 }

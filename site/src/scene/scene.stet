@@ -8,7 +8,7 @@ import ./layout { Layout }
 import ./machine
 import ./motion { Motion }
 import ./orchard
-import ./paint { Pen, fraction }
+import ./paint { Pen, between, fraction }
 import ./shape
 import ./shelf
 import ./stack
@@ -21,11 +21,10 @@ pub fn draw(pen: Pen, layout: Layout, round: Round, motion: Motion) {
   pen.translate(layout.origin.x, layout.origin.y)
   pen.scale(layout.scale, layout.scale)
 
-  morning = F64(round.ticks) / F64(round.market.opening_tick)
+  // Once the row is full, the rest of the morning goes by in a moment.
+  morning = between(F64(round.ticks) / F64(round.market.opening_tick), 1.0, motion.triumph)
   orchard.draw(pen, layout, morning, motion.seconds)
-  if not layout.is_tall {
-    stall.draw(pen, round.market.bottle_count, morning, morning >= 1.0, motion.seconds)
-  }
+  if not layout.is_tall { stall.draw(pen, round.market.bottle_count, morning, motion) }
 
   draw_press(pen, round.press, motion)
   stand = if layout.is_tall { bicycle.before_press } else { bicycle.beside_press }

@@ -1,20 +1,21 @@
 // The market stall, where a customer turns up for each bottle as the opening draws near.
 import browser
 import math { tau }
-import ./paint { Pen, Point, at, between, box, cream, dark_wood, disc, ink, line, rgb }
+import ./motion { Motion }
+import ./paint { Color, Pen, Point, at, between, box, cream, dark_wood, disc, ink, line, rgb }
 
 const red = rgb(0xc23b2c)
 const coats = [0x3f6fa3, 0xd99a2b, 0x7d4f8f, 0x2f8577, 0xc95b4a, 0x56638a, 0x8a9a3b, 0xb5688f]
 
-pub fn draw(pen: Pen, customers: Int, morning: F64, is_open: Bool, seconds: F64) {
+pub fn draw(pen: Pen, customers: Int, morning: F64, motion: Motion) {
   pen.save()
   pen.translate(350, -44)
-  draw_booth(pen, is_open)
+  draw_booth(pen, morning > 0.999)
   draw_clock(pen, at(0.0, -178.0), morning)
   for customer in reverse 0..customers {
     // Each one sets off a little later than the last, and all are there before the opening.
     walked = (morning - 0.9 * F64(customer) / F64(max(customers - 1, 1)) + 0.16) / 0.16
-    if walked > 0.0 { draw_customer(pen, customer, walked, seconds) }
+    if walked > 0.0 { draw_customer(pen, customer, walked, motion) }
   }
 
   pen.restore()
@@ -58,11 +59,18 @@ fn draw_clock(pen: Pen, center: Point, morning: F64) {
   line(pen, [center, center.toward(hand, 21.0)], 3.0, ink)
 }
 
-fn draw_customer(pen: Pen, customer: Int, walked: F64, seconds: F64) {
-  place = F64(customer) * 25.0 - 20.0
-  feet = at(between(place + 320.0, place, walked), 20.0 + F64(customer % 2) * 12.0)
+fn draw_customer(pen: Pen, customer: Int, walked: F64, motion: Motion) {
+  place = F64(customer) * 28.0 - 50.0
+  is_served = motion.triumph >= 1.0
+  hop = if is_served {
+    max((motion.seconds * 6.0 + F64(customer) * 2.0).sin(), 0.0) * 9.0
+  } else {
+    0.0
+  }
+
+  feet = at(between(place + 320.0, place, walked), 20.0 + F64(customer % 2) * 12.0 - hop)
   stride = if walked < 1.0 { (walked * 40.0).sin() * 7.0 } else { 3.5 }
-  height = 52.0 + 14.0 * paint.scatter(customer, 2) + (seconds * 2.0 + F64(customer)).sin()
+  height = 52.0 + 14.0 * paint.scatter(customer, 2) + (motion.seconds * 2.0 + F64(customer)).sin()
   head = feet.plus(0.0, -height - 6.0)
   skin = rgb(0xf3c9a0).mixed(rgb(0x7a4a2b), (F64(customer) * 0.37).floor_mod(1.0))
 
@@ -83,5 +91,12 @@ fn draw_customer(pen: Pen, customer: Int, walked: F64, seconds: F64) {
   disc(pen, head.plus(-4.0, 0.0), 1.2, ink)
   paint.oval(pen, head.plus(0.0, -6.0), 13.0, 2.5, dark_wood)
   box(pen, head.plus(-7.0, -14.0), 14.0, 8.0, dark_wood)
+  if is_served { draw_raised_bottle(pen, head.plus(-15.0, -8.0), skin) }
   pen.global_alpha = 1
+}
+
+fn draw_raised_bottle(pen: Pen, hand: Point, skin: Color) {
+  line(pen, [hand.plus(8.0, 22.0), hand], 4.0, skin)
+  line(pen, [hand, hand.plus(0.0, -10.0)], 8.0, paint.cider)
+  line(pen, [hand, hand.plus(0.0, -20.0)], 3.0, paint.cider)
 }
