@@ -27,6 +27,7 @@ view Page() {
         on.pointermove={}
         on.pointerup={pointer_up(event)}
         on.pointercancel={pointer_up(event)}
+        on.contextmenu={event.prevent_default()}
       />
       <Card/>
     </div>
@@ -84,6 +85,7 @@ view Pedal() {
     on.pointermove={}
     on.pointerup={pointer_up(event)}
     on.pointercancel={pointer_up(event)}
+    on.contextmenu={event.prevent_default()}
     on.keydown.enter={if not event.repeat { game.hold(:key(event.key)) }}
   >
     "Hold to pedal"
@@ -97,7 +99,7 @@ fn pointer_down(event: PointerEvent) {
 fn pointer_up(event: PointerEvent) { game.release(:pointer(event.id)) }
 
 fn key_down(event: KeyEvent) {
-  if event.ctrl or event.meta or event.alt { return }
+  if @sheet is not none or event.ctrl or event.meta or event.alt { return }
 
   // Space always means the pedal, so it mustn't press whichever button was clicked last. Nor may an
   // Enter that's still down from pedaling press the button that the result brings.
@@ -113,6 +115,6 @@ fn key_down(event: KeyEvent) {
 }
 
 fn key_up(event: KeyEvent) {
-  if event.key == " " { event.prevent_default() }
+  if event.key == " " and @sheet is none { event.prevent_default() }
   game.release(:key(event.key))
 }

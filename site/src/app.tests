@@ -78,3 +78,9 @@ test "on a phone, held either way, the page fits and the pedal is on the screen"
     expect pedal.y + pedal.height <= F64(height) and tab.bounding_box(css("canvas")).height > 250.0
   }
 }
+
+test "clicking and typing at random breaks nothing" {
+  set_time_limit(3m)
+  tab = helpers.open_small_game()
+  tab.run_random_steps(40)
+}

@@ -52,7 +52,7 @@ test "Gran fills the row in her own time, and then hands over fresh pulp" {
   wait(2s)
   expect tab.is_visible("“…and let it breathe.”") and tab.count(css(".pedal.held")) == 0
   wait(19s)
-  expect tab.has_text(css(".note"), "Gran filled the row in 21.77 s.")
+  expect tab.has_text(css(".note"), "Gran filled the row in 21.77 s, without hurrying.")
   tab.click("My turn")
   expect ledger(tab) == [75_000, 0, 0, 75_000] and tab.is_visible("Watch Gran do it")
 }

@@ -84,3 +84,30 @@ test "a surprise mix is new each time, but starting over keeps it" {
 
   expect totals.size == 3
 }
+
+test "Space presses a button in the list, as it would on any page" {
+  tab = open_small_game()
+  tab.click("Markets")
+  tab.press_in("Close", "space")
+  expect tab.count(role(:dialog)) == 0 and tab.is_visible("Watch Gran do it")
+}
+
+test "a win still shows, and the game goes on, when there's no room to save it" {
+  set_time_limit(2m)
+  tab = open_small_game()
+  tab.set_storage_full(true)
+  play_round(tab, 2500ms, 2s)
+  tab.click("Next market")
+  pedal(tab, 1500ms)
+  expect ledger(tab)[1] > 0
+}
+
+test "a win doesn't erase what another tab saved during the round" {
+  set_time_limit(2m)
+  tab = open_small_game()
+  pedal(tab, 100ms)
+  tab.store(:local, "records", `{"best":{"Russet Fair":{"stars":2,"ticks":3105}}}`, is_heard: false)
+  play_round(tab, 2500ms, 2s)
+  tab.click("Markets")
+  expect tab.is_visible("5 of 24 stars")
+}

@@ -33,7 +33,9 @@ pub view Progress() {
       <dd>"{game.round.press.row.full_count()} of {game.round.market.bottle_count}"</dd>
     </div>
     <div class.urgent={@seconds <= 10 and not @is_filled}>
-      <dt>if @is_filled { "Time to spare" } else { "Market opens in" }</dt>
+      <dt>
+        if @is_filled { "Time to spare" } else { "Market opens in" }
+      </dt>
       <dd>"{@seconds} s"</dd>
     </div>
   </dl>

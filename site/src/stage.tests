@@ -1,6 +1,9 @@
 // These tests read the canvas back, a pixel at a time.
-import test_tabs { BrowserTab, wait }
+import test_tabs { BrowserTab, TestColor, css, wait }
 import ./helpers { color_in_scene, is_cider, open_game, pedal }
+import ./rules/press { Press }
+import ./rules/season
+import ./scene/shape
 
 with test_tabs
 
@@ -9,12 +12,13 @@ fn cider_at(tab: BrowserTab, height: F64) -> List<Bool> {
   [-66.0, 0.0, 66.0].map(x => is_cider(color_in_scene(tab, x + 7.0, -8.0 - height)))
 }
 
+fn is_alarm(color: TestColor) -> Bool { (color.r, color.g, color.b) == (0xe0, 0x23, 0x1c) }
+
 // How many pixels are in the alarm's red, down a line through the right half of the stack.
 fn red_pixels(tab: BrowserTab) -> Int {
   var count = 0
   for y in -440..-180 by 3 {
-    color = color_in_scene(tab, 75.0, F64(y))
-    if (color.r, color.g, color.b) == (0xe0, 0x23, 0x1c) { count += 1 }
+    if is_alarm(color_in_scene(tab, 75.0, F64(y))) { count += 1 }
   }
 
   count
@@ -72,4 +76,21 @@ test "a puddle appears only once juice has been spilled" {
   expect not is_cider(color_in_scene(tab, 295.0, 14.0))
   wait(2500ms)
   expect is_cider(color_in_scene(tab, 295.0, 14.0))
+}
+
+test "only the layer that's over its own limit turns red, and it's drawn past its peg" {
+  tab = open_game()
+  tab.click("Markets")
+  tab.click(css(".tile strong", text: "Rag Market"))
+  tab.key_down("space")
+  wait(2600ms)
+
+  var press = Press(season.plans[4].stack, 5)
+  for _ in 0..260 { press.tick(true) }
+
+  // The third cloth is the patched one, whose peg is 162 from the middle.
+  middles = shape.shapes_of(press).map(it => it.middle())
+  expect middles.map(y => is_alarm(color_in_scene(tab, -46.0, y + 7.0)))
+    == [false, false, true, false]
+  expect color_in_scene(tab, 162.0, middles[2] - 6.0).r > 200
 }

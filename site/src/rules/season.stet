@@ -65,7 +65,7 @@ pub const plans: List<Plan> = [
   },
   Plan {
     name: "Harvest Home",
-    advice: "Everything that's left in the orchard. No rhythm suits them all, so read the stack.",
+    advice: "Everything that's left in the orchard. Each layer wants something else, so read the stack.",
     stack: [russet, mcintosh, patched(crab), windfall, bramley],
     seconds: 52,
     allowance: 115,

@@ -69,3 +69,17 @@ test "the rhythm that suits russets clouds McIntosh, and the other way round is 
 test "surprise mixes differ, and a seed repeats its own" {
   expect surprise(1) == surprise(1) and surprise(1).stack != surprise(2).stack
 }
+
+test "there's a rhythm that beats Gran with clear cider at every market of the season" {
+  rhythms = [
+    (250, 200), (300, 200), (225, 200), (150, 75), (250, 225), (225, 300), (250, 200), (250, 225),
+  ]
+  for position, (on, off) in rhythms {
+    order = Market(plans[position])
+    hurried = Market { ..order, opening_tick: order.gran_ticks - 1 }
+    expect play(hurried, (_, tick) => tick % (on + off) < on).row.clear_count()
+      == order.bottle_count
+  }
+
+  expect rhythms.size == plans.size
+}
