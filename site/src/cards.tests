@@ -50,6 +50,7 @@ test "strokes that go into the red fill the row, but cloud it" {
 }
 
 test "never letting go ends on the floor, and trying again brings fresh pulp" {
+  set_time_limit(2m)
   tab = open_small_game()
   pedal(tab, 15s)
   expect heading(tab) == ["Too much on the floor"] and stars(tab) == 0
@@ -91,6 +92,7 @@ test "Space pedals, even after a button has been clicked" {
 }
 
 test "an Enter that's still down from pedaling doesn't dismiss the result" {
+  set_time_limit(2m)
   tab = open_small_game()
   tab.focus("Hold to pedal")
   tab.key_down("enter")

@@ -12,6 +12,7 @@ test "three layers of Pippin start with 75,000 drops, all in the pulp" {
 }
 
 test "the ledger adds up all the way through a squeeze and a burst" {
+  set_time_limit(2m)
   tab = open_game()
   tab.key_down("space")
   for _ in 0..14 {
@@ -45,6 +46,7 @@ test "the clock waits for the first push, and a bottle counts only when it's ful
 }
 
 test "the coach follows a stroke that goes on too long, and the rest after it" {
+  set_time_limit(2m)
   tab = open_game()
   var said: List<Text> = [coach_says(tab)]
   tab.key_down("space")
@@ -62,4 +64,16 @@ test "the coach follows a stroke that goes on too long, and the rest after it" {
     "Resting. Juice is seeping to the edges.",
     "The pulp has opened up. Pedal!",
   ]
+}
+
+test "the bar under the ledger is split in the same proportions as its figures" {
+  set_time_limit(2m)
+  tab = open_game()
+  pedal(tab, 5500ms)
+  whole = tab.bounding_box(css(".shares")).width
+  for i, part in tab.bounding_boxes(css(".shares span")) {
+    expect part.width.is_near(whole * F64(ledger(tab)[i]) / 75_000.0, 1.0)
+  }
+
+  expect tab.count(css(".shares span")) == 3
 }

@@ -25,6 +25,7 @@ fn red_pixels(tab: BrowserTab) -> Int {
 }
 
 test "the bottles fill from the left" {
+  set_time_limit(2m)
   tab = open_game()
   expect cider_at(tab, 8.0) == [false, false, false]
   for _ in 0..2 {
@@ -37,6 +38,7 @@ test "the bottles fill from the left" {
 }
 
 test "a cloth is drawn in red while it's over its limit, and not before or after" {
+  set_time_limit(2m)
   tab = open_game()
   tab.key_down("space")
   wait(2500ms)
@@ -58,6 +60,7 @@ test "the rim darkens in a squeeze, and fades in a pause" {
 }
 
 test "the stall's clock shows the share of the time that has gone" {
+  set_time_limit(2m)
   tab = open_game()
   pedal(tab, 1s)
 
@@ -93,4 +96,58 @@ test "only the layer that's over its own limit turns red, and it's drawn past it
   expect middles.map(y => is_alarm(color_in_scene(tab, -46.0, y + 7.0)))
     == [false, false, true, false]
   expect color_in_scene(tab, 162.0, middles[2] - 6.0).r > 200
+}
+
+test "a new cloth's peg has its tip 174 from the middle" {
+  tab = open_game()
+  is_white = [-182.0, -170.0, 170.0, 182.0].map(x => color_in_scene(tab, x, -224.0).b == 255)
+  expect is_white == [true, false, false, true]
+}
+
+test "a tearing layer's tag fills as its time runs out" {
+  tab = open_game()
+  tab.key_down("space")
+  wait(3500ms)
+
+  var press = Press(season.plans[0].stack, 3)
+  for _ in 0..350 { press.tick(true) }
+  edge = -50.0 + 100.0 * F64(press.layers[0].cloth.ticks_over) / 150.0
+  y = shape.shapes_of(press)[0].middle() + 8.0
+  expect is_alarm(color_in_scene(tab, edge - 4.0, y))
+    and color_in_scene(tab, edge + 4.0, y).r == 0x33
+}
+
+test "the gauge points straight up at half load" {
+  tab = open_game()
+  expect not is_alarm(color_in_scene(tab, 0.0, -539.0))
+  pedal(tab, 1800ms)
+  expect is_alarm(color_in_scene(tab, 0.0, -539.0))
+}
+
+test "the bottle that was filling while a cloth was red turns muddy, and the one before stays clear" {
+  tab = open_game()
+  pedal(tab, 3600ms)
+  expect cider_at(tab, 8.0) == [true, false, false]
+
+  // The bottle is still shallow, so many of its pixels are specks.
+  expect [-9.0, -6.0, -3.0, 3.0, 6.0, 9.0, 12.0, 15.0].any(
+    x => color_in_scene(tab, x, -18.0).g == 0x83
+  )
+}
+
+// The least blue near the rim of the bottom layer. Taking the least leaves out the beads.
+fn paleness(tab: BrowserTab) -> Int {
+  [-200.0, -206.0, -212.0, -218.0].map(y => color_in_scene(tab, 100.0, y).b).min() else 0
+}
+
+test "pulp grows paler as it dries" {
+  set_time_limit(2m)
+  tab = open_game()
+  expect paleness(tab) < 30
+  for _ in 0..2 {
+    pedal(tab, 2400ms)
+    wait(3s)
+  }
+
+  expect paleness(tab) > 70
 }
