@@ -1,16 +1,18 @@
 // The page's frame, and its controls.
-import icons { Icon }
+import widgets/shortcuts
+import widgets/tooltips
 import ./cards { Card }
+import ./controls { Tools }
 import ./game
 import ./help { Help }
 import ./markets { Markets }
 import ./readouts { Coach, Ledger, Progress }
-import ./sound
 import ./stage { Stage }
 
 type Sheet = markets | help
 
 var sheet: Sheet? = none
+var listener = shortcuts.Listener()
 
 // A dialog covers the press, so the game has to wait.
 fn open(which: Sheet) {
@@ -20,7 +22,11 @@ fn open(which: Sheet) {
 
 view Page() {
   <main class="dark" on.keydown={key_down(event)} on.keyup={key_up(event)}>
-    <header><h1>"Easy on the Apples"</h1><Progress/><Tools/></header>
+    <header>
+      <h1>"Easy on the Apples"</h1>
+      <Progress/>
+      <Tools on.markets={open(:markets)} on.help={open(:help)}/>
+    </header>
     <div class="stage">
       <Stage
         on.pointerdown={pointer_down(event)}
@@ -34,44 +40,8 @@ view Page() {
     <footer><Ledger/><Pedal/><Coach/></footer>
     if @sheet == :markets { <Markets on.close={@sheet = none}/> }
     if @sheet == :help { <Help on.close={@sheet = none}/> }
+    <tooltips.Tooltips/>
   </main>
-}
-
-view Tools() {
-  <div class="tools">
-    <button class="ghost" aria-label="Markets" on.click={open(:markets)}>
-      <Icon name={icons.store}/><span class="wide-only">"Markets"</span>
-    </button>
-    <button
-      class="ghost icon"
-      aria-label="Pause"
-      title="Pause (P)"
-      disabled={game.phase != :running}
-      on.click={game.pause()}
-    >
-      <Icon name={icons.pause}/>
-    </button>
-    <button
-      class="ghost icon"
-      aria-label="Start over"
-      title="Start over (R)"
-      on.click={game.start_over()}
-    >
-      <Icon name={icons.rotate_ccw}/>
-    </button>
-    <button
-      class="ghost icon"
-      aria-label="Mute"
-      title="Mute (M)"
-      aria-pressed={sound.is_muted}
-      on.click={sound.toggle()}
-    >
-      <Icon name={if sound.is_muted { icons.volume_x } else { icons.volume_2 }}/>
-    </button>
-    <button class="ghost icon" aria-label="How to play" title="How to play" on.click={open(:help)}>
-      <Icon name={icons.circle_help}/>
-    </button>
-  </div>
 }
 
 // An element with a handler for `pointermove` hears the pointer being let go, even somewhere else.
@@ -105,13 +75,8 @@ fn key_down(event: KeyEvent) {
   // Enter that's still down from pedaling press the button that the result brings.
   if event.key == " " or (event.key == "Enter" and event.repeat) { event.prevent_default() }
   if event.repeat { return }
-  match event.key {
-    " " => game.hold(:key(event.key))
-    "p" | "P" | "Escape" => game.toggle_pause()
-    "m" | "M" => sound.toggle()
-    "r" | "R" => game.start_over()
-    else => return
-  }
+  if event.key == " " { game.hold(:key(event.key)) }
+  if @listener.press(event, controls.commands) is some(chosen) { controls.run(chosen) }
 }
 
 fn key_up(event: KeyEvent) {

@@ -37,8 +37,6 @@ li { display: flex; align-items: center; gap: 1rem; margin: 0 }
   background: linear-gradient(90deg, #7b1c10, #e97218 45% 55%, #7b1c10);
 }
 
-.keys { display: flex; flex-wrap: wrap; gap: 0.4rem 1.1rem }
-
-@media (hover: none) {
+@media (pointer: coarse) {
   .keys { display: none }
 }

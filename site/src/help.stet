@@ -1,10 +1,14 @@
 // How to read the stack, and the keys.
 import widgets/dialog
+import widgets/shortcuts
+import ./controls
 
 pub view Help(on.close) {
   <dialog.Dialog class="help light" aria-label="How to play" on.close={on.close()}>
     <h2>"Reading the stack"</h2>
-    <p>"Hold to pedal, and let go to rest. Fill every bottle before the market opens."</p>
+    <p>
+      "Hold Space, the button or the picture to pedal, and let go to rest. Fill every bottle before the market opens."
+    </p>
     <ul>
       <Sign look="open" name="Light edges.">
         "The pulp is open, and a squeeze will get juice out."
@@ -16,12 +20,7 @@ pub view Help(on.close) {
         "Half a second of this clouds a bottle. A second and a half on end bursts the cloth."
       </Sign>
     </ul>
-    <p class="keys">
-      <span><kbd>"Space"</kbd>" pedal"</span>
-      <span><kbd>"P"</kbd>" pause"</span>
-      <span><kbd>"R"</kbd>" start over"</span>
-      <span><kbd>"M"</kbd>" mute"</span>
-    </p>
+    <div class="keys"><shortcuts.Sheet commands={controls.commands}/></div>
     <footer><button class="primary" on.click={on.close()}>"Got it"</button></footer>
   </dialog.Dialog>
 }

@@ -1,0 +1,49 @@
+// The buttons along the top, and the keys that do the same things.
+import icons { Icon }
+import widgets/shortcuts { Command }
+import ./game
+import ./sound
+
+pub type Action = pause | start_over | mute
+
+pub const commands: List<Command<Action>> = [
+  Command { id: Action.pause, label: "Pause, or carry on", keys: "p" },
+  Command { id: Action.start_over, label: "Start over", keys: "r" },
+  Command { id: Action.mute, label: "Mute", keys: "m" },
+]
+
+pub fn run(chosen: Action) {
+  match chosen {
+    :pause => game.toggle_pause()
+    :start_over => game.start_over()
+    :mute => sound.toggle()
+  }
+}
+
+pub view Tools(on.markets, on.help) {
+  <div class="tools">
+    <button class="ghost" aria-label="Markets" on.click={on.markets()}>
+      <Icon name={icons.store}/><span class="wide-only">"Markets"</span>
+    </button>
+    <Tool
+      label="Pause"
+      icon={icons.pause}
+      data-tip-keys="P"
+      disabled={game.phase != :running}
+      on.click={run(:pause)}
+    />
+    <Tool label="Start over" icon={icons.rotate_ccw} data-tip-keys="R" on.click={run(:start_over)}/>
+    <Tool
+      label="Mute"
+      icon={if sound.is_muted { icons.volume_x } else { icons.volume_2 }}
+      data-tip-keys="M"
+      aria-pressed={sound.is_muted}
+      on.click={run(:mute)}
+    />
+    <Tool label="How to play" icon={icons.circle_help} on.click={on.help()}/>
+  </div>
+}
+
+view Tool(label: Str, icon: icons.Drawing, ...button) {
+  <button class="ghost icon" aria-label={label} data-tip={label} ...><Icon name={icon}/></button>
+}
