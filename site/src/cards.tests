@@ -60,6 +60,50 @@ test "never letting go ends on the floor, and trying again brings fresh pulp" {
   expect heading(tab) == ["First Pressing"] and ledger(tab) == [75_000, 0, 0, 75_000]
 }
 
+fn expect_lost_to_the_floor(tab: BrowserTab, clock: Str, drops: [Int]) {
+  expect heading(tab) == ["Too much on the floor"] and stars(tab) == 0
+  expect progress(tab)[1] == clock and ledger(tab)[..3] == drops
+}
+
+test "after bursting every cloth, the player is told so and gets the result two seconds later" {
+  set_time_limit(2m)
+  tab = open_small_game()
+  pedal(tab, 4300ms)
+  wait(700ms)
+  expect heading(tab).is_empty() and tab.is_visible("Too little is left to fill the row.")
+  wait(1100ms)
+  expect heading(tab).is_empty()
+  wait(100ms)
+  expect_lost_to_the_floor(tab, "31 s", [56_985, 11_913, 6102])
+}
+
+test "the coach doesn't urge on a player whose whole cloths hold too little" {
+  set_time_limit(2m)
+  tab = open_small_game()
+  tab.click("Markets")
+  tab.click(css(".tile strong", text: "Harvest Home"))
+  pedal(tab, 4100ms)
+  wait(1900ms)
+  expect heading(tab).is_empty() and tab.is_visible("Too little is left to fill the row.")
+  wait(100ms)
+  expect_lost_to_the_floor(tab, "50 s", [97_179, 20_472, 9349])
+}
+
+test "a pause holds back the last two seconds of a lost round" {
+  set_time_limit(2m)
+  tab = open_small_game()
+  pedal(tab, 4300ms)
+  wait(700ms)
+  tab.click("Pause")
+  wait(1m)
+  expect heading(tab) == ["Paused"]
+  tab.click("Carry on")
+  wait(1100ms)
+  expect heading(tab).is_empty()
+  wait(100ms)
+  expect_lost_to_the_floor(tab, "31 s", [56_985, 11_913, 6102])
+}
+
 test "the market opens on time, and nothing more can be bottled" {
   set_time_limit(2m)
   tab = open_small_game()

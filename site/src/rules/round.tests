@@ -58,3 +58,47 @@ test "Gran ignores the button, and takes just as long as she did in her rehearsa
   while round.outcome() is none { round.advance(16, true) }
   expect round.outcome() == :filled and round.ticks == round.market.gran_ticks
 }
+
+// Plays a market of the season to its end. `is_held` is told how many ticks have gone.
+fn played_at(name: Str, is_held: fn(Int) -> Bool) -> Round {
+  plan = season.plans.first_where(plan => plan.name == name) else panic("there's no such market")
+  var round = Round(Market(plan), :player)
+  while round.outcome() is none { round.advance(tick_ms, is_held(round.ticks)) }
+  round
+}
+
+// The drops in the pulp, bottled and spilled.
+fn figures(round: Round) -> List<Int> {
+  [round.press.drops_in_pulp(), round.press.row.drops(), round.press.spilled]
+}
+
+test "a round ends two seconds after its cloths all burst, though little has reached the floor" {
+  round = played_at("First Pressing", tick => tick < 430)
+  expect round.ticks == 612 and round.seconds_left() == 31
+  expect round.outcome() == :spilled_too_much and round.stars() == 0
+  expect figures(round) == [56_985, 11_913, 6102]
+}
+
+test "the pedal still works in those two seconds, and doesn't shorten them" {
+  round = played_at("First Pressing", _ => true)
+  expect round.ticks == 612 and round.outcome() == :spilled_too_much and round.stars() == 0
+  expect figures(round) == [49_017, 11_913, 14_070]
+}
+
+test "the two seconds start at the burst that puts the order out of reach, and not at the first" {
+  round = played_at("Harvest Home", tick => tick < 410)
+  expect round.ticks == 602 and round.outcome() == :spilled_too_much
+  expect figures(round) == [97_179, 20_472, 9349] and round.press.burst_count() == 3
+}
+
+test "with two cloths burst and enough in the others, the round goes on until the market opens" {
+  round = played_at("Rag Market", tick => tick < 370)
+  expect round.ticks == 4800 and round.outcome() == :too_late
+  expect figures(round) == [50_742, 16_441, 28_817] and round.press.burst_count() == 2
+}
+
+test "a market that opens within the two seconds ends the round, which is still lost to the floor" {
+  round = played_at("First Pressing", tick => tick < 10 or tick >= 3200)
+  expect round.ticks == 3700 and round.outcome() == :spilled_too_much
+  expect figures(round) == [59_226, 11_949, 3825]
+}
