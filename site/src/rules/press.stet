@@ -1,5 +1,5 @@
 // The whole press: a stack of layers under one load, and everywhere that their juice can go.
-import ./bottles { Row }
+import ./bottles { Row, drops_per_bottle }
 import ./layer { Layer, Recipe, follows_the_rules }
 import ./level { Level, full }
 
@@ -32,6 +32,18 @@ pub fn Press.is_tearing(self) -> Bool { @layers.any(layer => layer.cloth.is_tear
 
 pub fn Press.burst_count(self) -> Size { @layers.count(layer => layer.cloth.is_burst()) }
 
+// Whether the bottles and the whole cloths hold enough for the order.
+pub fn Press.is_order_in_reach(self) -> Bool {
+  claim if @row.is_full() { result }
+
+  @row.drops() + @layers.sum(usable_drops) >= @row.bottles.size * drops_per_bottle
+}
+
+// What's in a burst layer can only end on the floor, however long it takes to get there.
+fn usable_drops(layer: Layer) -> Int {
+  if layer.cloth.is_burst() { 0 } else { layer.pulp.drops() }
+}
+
 // Runs the press for one tick.
 pub fn Press.tick(edit self, is_pedaling: Bool) {
   claim @starting_drops == old @starting_drops and @layers.size == old @layers.size
@@ -40,6 +52,10 @@ pub fn Press.tick(edit self, is_pedaling: Bool) {
   // Nothing is taken back out of a bottle, and no juice is wasted without a reason.
   claim @row.drops() >= old @row.drops() and @spilled >= old @spilled
   claim @spilled == old @spilled or @row.is_full() or @layers.any(layer => layer.cloth.is_burst())
+
+  // An order that's out of reach stays so. Giving up on it can't cost anyone a full row.
+  claim @row.bottles.size == old @row.bottles.size
+  claim if not old @is_order_in_reach() { not @is_order_in_reach() }
 
   @load = (@load + (if is_pedaling { tightening } else { -slackening })).clamp(0, full)
   (strained, leaked) = squeeze_all(edit @layers, @load)
@@ -56,6 +72,7 @@ fn squeeze_all(edit layers: List<Layer>, load: Level) -> (Size, Size) {
     == old layers.sum(layer => layer.pulp.drops())
   claim every i in 0..layers.size { follows_the_rules((old layers)[i], layers[i], load) }
   claim result.1 == 0 or layers.any(layer => layer.cloth.is_burst())
+  claim layers.sum(usable_drops) + result.0 <= old layers.sum(usable_drops)
 
   var strained: Size = 0, leaked: Size = 0
   for edit layer in layers {

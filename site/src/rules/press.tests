@@ -54,3 +54,18 @@ test "letting go within a third of a second of the warning always saves a cloth"
 
   expect press.burst_count() == 0
 }
+
+test "exactly enough is within reach and a drop less isn't, whatever a burst layer still holds" {
+  var burst = Layer(Recipe { apple: :pippin })
+  while not burst.cloth.is_burst() { _ = burst.squeeze(full) }
+  expect burst.pulp.drops() > 10_000
+
+  // The whole layer has 25,000 of the order's 30,000 drops.
+  layers: List<Layer> = [burst, Layer(Recipe { apple: :pippin })]
+  for (bottled, is_in_reach) in [(5000, true), (4999, false)] {
+    var row = Row(3)
+    _ = row.pour(bottled)
+    press = Press { layers, row, starting_drops: burst.pulp.drops() + 25_000 + bottled }
+    expect press.is_order_in_reach() == is_in_reach
+  }
+}

@@ -23,15 +23,35 @@ pub type Round {
   pub readonly log: Logbook = Logbook {},
   // Time that has passed, but doesn't yet make a whole tick.
   spare_ms: Size = 0,
+  // The tick at which the order went out of reach.
+  lost_at: Size?,
 }
   claim @ticks <= @market.opening_tick
+  claim @press.row.bottles.size == @market.bottle_count
+  // Nobody plays on for more than two seconds at an order that's out of reach.
+  claim (@lost_at is none) == @press.is_order_in_reach()
+  claim if @lost_at is some(lost_at) { 0 <= (@ticks - lost_at) * tick_ms <= 2000 }
 
 pub fn Round.new(market: Market, rider: Rider) -> Round {
-  Round { market, rider, press: Press(market.plan.stack, market.bottle_count) }
+  press = Press(market.plan.stack, market.bottle_count)
+  Round { market, rider, lost_at: if press.is_order_in_reach() { none } else { 0 }, press }
 }
 
 // Returns none while the round is still going.
 pub fn Round.outcome(self) -> Outcome? {
+  claim (result == :filled) == @press.row.is_full()
+
+  // While the order is within reach, only a full row or the market's opening ends the round.
+  claim if @press.is_order_in_reach() and not @press.row.is_full() {
+    if @ticks < @market.opening_tick { result is none } else { result == :too_late }
+  }
+
+  // Once it isn't, the round is lost two seconds later, or when the market opens if that's sooner.
+  claim if @lost_at is some(lost_at) {
+    is_time_up = (@ticks - lost_at) * tick_ms == 2000 or @ticks == @market.opening_tick
+    if is_time_up { result == :spilled_too_much } else { result is none }
+  }
+
   if @press.row.is_full() { return :filled }
   if @press.starting_drops - @press.spilled < @market.bottle_count * drops_per_bottle {
     return :spilled_too_much
@@ -75,6 +95,9 @@ pub fn Round.advance(edit self, elapsed_ms: Size, is_button_held: Bool) {
     }
   }
 
+  // The two seconds never start again.
+  claim if old @lost_at is not none { @lost_at == old @lost_at }
+
   // Once a round is over, its result stands.
   claim if old @outcome() is not none { identical(@press, old @press) and @ticks == old @ticks }
 
@@ -87,14 +110,19 @@ pub fn Round.advance(edit self, elapsed_ms: Size, is_button_held: Bool) {
 }
 
 fn Round.tick(edit self, is_button_held: Bool) {
-  require @ticks < @market.opening_tick
+  require @outcome() is none
+
+  // The two seconds start at the very tick that puts the order out of reach.
+  claim if old @press.is_order_in_reach() and not @press.is_order_in_reach() { @lost_at == @ticks }
 
   @is_pedaling = match @rider {
     :player => is_button_held
     :gran => gran.pedals(@press, @is_pedaling)
   }
 
+  was_in_reach = @press.is_order_in_reach()
   @press.tick(@is_pedaling)
   @ticks += 1
+  if was_in_reach and not @press.is_order_in_reach() { @lost_at = @ticks }
   @log.note(@ticks, @press, @is_pedaling)
 }

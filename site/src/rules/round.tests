@@ -1,3 +1,6 @@
+import random
+import ./layer { Recipe }
+import ./market { Plan }
 import ./season
 
 fn first_market() -> Market { Market(season.plans[0]) }
@@ -101,4 +104,60 @@ test "a market that opens within the two seconds ends the round, which is still 
   round = played_at("First Pressing", tick => tick < 10 or tick >= 3200)
   expect round.ticks == 3700 and round.outcome() == :spilled_too_much
   expect figures(round) == [59_226, 11_949, 3825]
+}
+
+// The tick at which a round should end, and how. It's a slow model, which counts the drops itself.
+fn expected_end(market: Market, is_held: fn(Int) -> Bool) -> (Int, Outcome) {
+  var press = Press(market.plan.stack, market.bottle_count), ticks = 0, hopeless_ticks = 0
+  order = market.bottle_count * 10_000
+  loop {
+    var usable = press.row.drops()
+    for layer in press.layers {
+      if not layer.cloth.is_burst() { usable += layer.pulp.drops() }
+    }
+
+    if press.row.drops() == order { return (ticks, :filled) }
+    if usable < order {
+      if hopeless_ticks == 200 or ticks == market.opening_tick { return (ticks, :spilled_too_much) }
+      hopeless_ticks += 1
+    }
+
+    if ticks == market.opening_tick { return (ticks, :too_late) }
+    press.tick(is_held(ticks))
+    ticks += 1
+  }
+}
+
+fn market_of(stack: [Recipe], bottle_count: Size, opening_tick: Size) -> Market {
+  plan = Plan { name: "Test", advice: "", stack, seconds: 0, allowance: 0 }
+  Market { plan, bottle_count, gran_ticks: 0, gran_log: Logbook {}, opening_tick }
+}
+
+// A seed spreads the cases evenly. Generated numbers lean toward strokes too short to burst a
+// cloth.
+test "a round ends when and how the model says, whatever the mix, order, rhythm and frame rate" (
+  seed: u32,
+) {
+  set_time_limit(2m)
+  var rng = random.new(seed)
+  market = market_of(season.surprise(seed).stack, 1 + rng.below(12), rng.below(2000))
+  (on, off, frame) = (100 + rng.below(500), rng.below(1000), 1 + rng.below(10))
+
+  var round = Round(market, :player)
+  while round.outcome() is none {
+    round.advance(frame * tick_ms, round.ticks % (on + off) < on)
+  }
+
+  // The button is only looked at when a frame begins.
+  (ticks, outcome) = expected_end(market, tick => (tick - tick % frame) % (on + off) < on)
+  expect round.ticks == ticks and round.outcome() == outcome
+}
+
+test "an order for every last drop is within reach, and one for more is lost from the start" {
+  for (bottle_count, ticks, outcome) in [(5, 900, Outcome.too_late), (6, 200, :spilled_too_much)] {
+    stack = [Recipe { apple: :pippin }, Recipe { apple: :pippin }]
+    var round = Round(market_of(stack, bottle_count, 900), :player)
+    while round.outcome() is none { round.advance(100, round.ticks < 200) }
+    expect round.ticks == ticks and round.outcome() == outcome
+  }
 }
