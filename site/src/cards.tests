@@ -86,7 +86,7 @@ test "the coach doesn't urge on a player whose whole cloths hold too little" {
   wait(1900ms)
   expect heading(tab).is_empty() and tab.is_visible("Too little is left to fill the row.")
   wait(100ms)
-  expect_lost_to_the_floor(tab, "50 s", [97_179, 20_472, 9349])
+  expect_lost_to_the_floor(tab, "51 s", [97_179, 20_472, 9349])
 }
 
 test "a pause holds back the last two seconds of a lost round" {

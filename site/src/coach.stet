@@ -8,7 +8,7 @@ pub fn remark(press: Press, is_pedaling: Bool) -> Text {
     return "Let go! The {names.apple(layer.pulp.apple)} cloth is over its limit."
   }
 
-  if press.burst_count() == press.layers.size { return "Every cloth has burst." }
+  if not press.is_order_in_reach() { return "Too little is left to fill the row." }
   on_reading(gran.read_stack(press), is_pedaling)
 }
 

@@ -1,8 +1,8 @@
 import ./rules/layer { Recipe }
 
 // Pedals without a pause, and returns each different remark.
-fn remarks_on(stack: [Recipe], ticks: Int) -> List<Text> {
-  var press = Press(stack, 8), said = List<Text>()
+fn remarks_on(stack: [Recipe], ticks: Int, bottle_count: Size = 2) -> List<Text> {
+  var press = Press(stack, bottle_count), said = List<Text>()
   for _ in 0..ticks {
     press.tick(true)
     if said.last() != remark(press, true) { said.push(remark(press, true)) }
@@ -19,4 +19,21 @@ test "soft pulp is said to be sealed before it's near its pegs" {
 test "the warning names the layer that's in trouble" {
   said = remarks_on([Recipe { apple: :crab }, Recipe { apple: :bramley }], 300)
   expect said.last() == "Let go! The Bramley cloth is over its limit."
+}
+
+// The McIntosh bursts first, and leaves the Crab's 19,000 drops and what has been bottled.
+const weak_and_strong = [Recipe { apple: :mcintosh, weave: :patched }, Recipe { apple: :crab }]
+
+test "once the order is out of reach the coach says so, unless another cloth is over its limit" {
+  expect remarks_on(weak_and_strong, 1000, bottle_count: 4)[2..] == [
+    "Let go! The McIntosh cloth is over its limit.",
+    "Too little is left to fill the row.",
+    "Let go! The Crab cloth is over its limit.",
+    "Too little is left to fill the row.",
+  ]
+}
+
+test "a burst that leaves the order within reach gets the usual advice" {
+  expect remarks_on(weak_and_strong, 1000, bottle_count: 2)[2..4]
+    == ["Let go! The McIntosh cloth is over its limit.", "Squeezing. Watch the bulge."]
 }

@@ -15,13 +15,14 @@ test "the ledger adds up all the way through a squeeze and a burst" {
   set_time_limit(2m)
   tab = open_game()
   tab.key_down("space")
-  for _ in 0..14 {
+  for halves in 1..=14 {
     wait(500ms)
     expect ledger(tab)[..3].sum() == 75_000 and ledger(tab)[3] == 75_000
+    expect (coach_says(tab) == "Too little is left to fill the row.") == (9 <= halves <= 12)
   }
 
-  expect ledger(tab)[1] > 10_000 and ledger(tab)[2] > 10_000
-  expect coach_says(tab) == "Every cloth has burst."
+  expect ledger(tab) == [49_017, 11_913, 14_070, 75_000]
+  expect coach_says(tab) == "0 of 3 stars."
 }
 
 test "the bottled figure agrees with the level in the bottle" {

@@ -10,6 +10,9 @@ import ./press { Press }
 // stops a cloth from going over its limit and bursting unseen, between two frames.
 pub const most_ticks_a_frame = 10
 
+// A lost round goes on for this long, so that the player sees the burst and the spill.
+const ticks_to_see_the_spill = 2 * ticks_per_second
+
 pub type Rider = player | gran
 pub type Outcome = filled | too_late | spilled_too_much
 pub type Stars = Int where 0 <= it <= 3
@@ -31,6 +34,8 @@ pub type Round {
   // Nobody plays on for more than two seconds at an order that's out of reach.
   claim (@lost_at is none) == @press.is_order_in_reach()
   claim if @lost_at is some(lost_at) { 0 <= (@ticks - lost_at) * tick_ms <= 2000 }
+  // A round that has been given up for lost never has a full row.
+  claim @lost_at is none or not @press.row.is_full()
 
 pub fn Round.new(market: Market, rider: Rider) -> Round {
   press = Press(market.plan.stack, market.bottle_count)
@@ -53,11 +58,12 @@ pub fn Round.outcome(self) -> Outcome? {
   }
 
   if @press.row.is_full() { return :filled }
-  if @press.starting_drops - @press.spilled < @market.bottle_count * drops_per_bottle {
+  has_opened = @ticks >= @market.opening_tick
+  if @lost_at is some(lost_at) and (has_opened or @ticks - lost_at >= ticks_to_see_the_spill) {
     return :spilled_too_much
   }
 
-  if @ticks >= @market.opening_tick { :too_late } else { none }
+  if has_opened { :too_late } else { none }
 }
 
 pub fn Round.seconds_left(self) -> Int {
@@ -123,6 +129,6 @@ fn Round.tick(edit self, is_button_held: Bool) {
   was_in_reach = @press.is_order_in_reach()
   @press.tick(@is_pedaling)
   @ticks += 1
-  if was_in_reach and not @press.is_order_in_reach() { @lost_at = @ticks }
+  if not @press.is_order_in_reach() and was_in_reach { @lost_at = @ticks }
   @log.note(@ticks, @press, @is_pedaling)
 }

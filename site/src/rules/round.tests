@@ -47,7 +47,7 @@ test "someone who never pedals is too late" {
 test "someone who never rests spills too much, and needn't wait for the market to hear it" {
   round = played(1, 0)
   expect round.outcome() == :spilled_too_much and round.stars() == 0
-  expect round.press.spilled > 45_000 and round.ticks < 1500
+  expect round.press.spilled == 14_070 and round.ticks == 612
 }
 
 test "the stars are for a full row, a clear one and a quick one" {
