@@ -1,8 +1,10 @@
 // These tests read the canvas back, a pixel at a time.
 import test_tabs { BrowserTab, TestColor, css, wait }
-import ./helpers { color_in_scene, is_cider, open_game, pedal }
+import ./helpers { color_in_scene, is_cider, ledger, open_game, open_small_game, pedal }
+import ./rules/cloth { Cloth }
 import ./rules/press { Press }
 import ./rules/season
+import ./scene/paint { at }
 import ./scene/shape
 
 with test_tabs
@@ -150,4 +152,75 @@ test "pulp grows paler as it dries" {
   }
 
   expect paleness(tab) > 70
+}
+
+// What someone can tell of a cloth from its color. `missing` is the dark boards behind the stack.
+type Look = whole | red | burst | missing
+
+fn look_of(color: TestColor) -> Look {
+  if color.r > 150 and color.g < 70 { return :red }
+  if color.r > 180 and color.g > 115 { return :whole }
+  if color.r > 110 and color.r - color.b < 55 { :burst } else { :missing }
+}
+
+fn due_look(cloth: Cloth) -> Look {
+  if cloth.ticks_over == 150 { return :burst }
+  if cloth.strain > cloth.weave.limit { :red } else { :whole }
+}
+
+// Reads the top edge of each cloth. The press only says where to look.
+fn looks_on(tab: BrowserTab, layout: Layout, press: Press) -> List<Look> {
+  shape.shapes_of(press).map(outline => {
+    point = layout.on_canvas(at(30.0, outline.top + 2.5))
+    look_of(tab.color_at(css("canvas"), point.x, point.y))
+  })
+}
+
+fn layout_of(tab: BrowserTab) -> Layout {
+  canvas = tab.bounding_box(css("canvas"))
+  Layout(canvas.width, canvas.height)
+}
+
+// Holds the pedal down at Harvest Home until all five cloths have burst. Each frame has to show a
+// press that has run ten ticks more than the last, and each cloth has to be red before it bursts.
+fn watch_five_bursts(tab: BrowserTab, frames_a_second: Int) {
+  tab.click("Markets")
+  tab.click(css(".tile strong", text: "Harvest Home"))
+
+  // A tab draws at the end of any wait too. The page is 300 ms old, and starting on a whole second
+  // makes that the same frame as the one that's due.
+  tab.set_frame_rate(frames_a_second)
+  wait(700ms)
+  tab.key_down("space")
+
+  layout = layout_of(tab)
+  var press = Press(season.plans[7].stack, 7), red_frames = [0; 5]
+  while press.burst_count() < 5 {
+    wait(1s / frames_a_second)
+    for _ in 0..10 { press.tick(true) }
+    expect ledger(tab)[..3] == [press.drops_in_pulp(), press.row.drops(), press.spilled]
+
+    looks = looks_on(tab, layout, press)
+    expect looks == press.layers.map(layer => due_look(layer.cloth))
+    for i, look in looks {
+      match look {
+        :red => red_frames[i] += 1
+        :burst => expect red_frames[i] >= 14
+        else => red_frames[i] = 0
+      }
+    }
+  }
+}
+
+test "each of five cloths is seen in red before it bursts, on a screen of any shape" {
+  set_time_limit(3m)
+  (width, height) = each((1280, 800), (390, 760), (844, 390))
+  tab = open_game()
+  tab.resize(width, height)
+  watch_five_bursts(tab, 10)
+}
+
+test "however late the frames are, a cloth is seen in red in 14 of them before it bursts" {
+  set_time_limit(3m)
+  watch_five_bursts(open_small_game(), each(5, 1))
 }
