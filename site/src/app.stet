@@ -7,7 +7,15 @@ import ./game
 import ./help { Help }
 import ./markets { Markets }
 import ./readouts { Coach, Ledger, Progress }
+import ./rules/cloth
+import ./rules/market
+import ./rules/round
 import ./stage { Stage }
+
+// Only the frame loop moves a round, and nothing else strains a cloth but Gran's rehearsal, which
+// has a press of its own.
+claim never uses round.Round.advance except [stage.animate]
+claim never uses cloth.Cloth.bear except [round.Round.advance, market.Market.new]
 
 type Sheet = markets | help
 

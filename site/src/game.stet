@@ -106,17 +106,23 @@ pub fn release(hand: Hand) {
 }
 
 pub fn play_frame(elapsed_ms: Size) {
+  // A late frame is never made up for, and the round is told no more time than has passed.
+  claim Round.advance.calls.size <= 1
+  claim before Round.advance(_, played_ms) { played_ms <= elapsed_ms }
+
   if @phase == :running {
     before = cues.tally(@round)
     @round.advance(elapsed_ms, @is_held)
     for cue in cues.since(before, @round) { sound.play(cue) }
-    if @phase == :over { keep_result() }
   }
 
   @motion.follow(@round.press, @is_pedaling, F64(min(elapsed_ms, 100)) / 1000.0)
 }
 
-fn keep_result() {
+// This is a task of its own because the frame loop's proofs can't follow a write to storage.
+task keep_result {
+  run while @phase == :over
+
   if @stop is none or @round.rider == :gran { return }
   name = copy @round.market.plan.name
   best = Best { stars: @round.stars(), ticks: @round.ticks }

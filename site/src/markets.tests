@@ -21,6 +21,22 @@ test "a win is kept over a reload, and the player picks up at the next market" {
   expect times(tab)[..2] == [time, "Not filled yet"] and tab.is_visible("3 of 24 stars")
 }
 
+test "a win is kept even if the player starts over before another frame is drawn" {
+  set_time_limit(2m)
+  tab = open_small_game()
+  var frame = 0
+  while tab.count(css(".results")) == 0 {
+    if frame % 45 == 0 { tab.key_down("space") }
+    if frame % 45 == 25 { tab.key_up("space") }
+    wait(100ms)
+    frame += 1
+  }
+
+  tab.press("r")
+  tab.click("Markets")
+  expect tab.is_visible("3 of 24 stars")
+}
+
 test "Gran's cider earns the player nothing" {
   set_time_limit(2m)
   tab = open_small_game()

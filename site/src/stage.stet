@@ -1,11 +1,22 @@
 // The canvas, and the loop that plays and draws each frame.
 import browser
 import ./game
+import ./rules/round { Round }
 import ./scene/layout { Layout }
 import ./scene/scene
 
 // The game moves only here, and is drawn straight afterward. So the player sees every frame.
 fn animate(canvas: HTMLCanvasElement) {
+  // Each move of the press is drawn before the browser is left to show a frame, and the press
+  // doesn't move again until the browser has asked for the next.
+  claim before Window.next_frame() {
+    after Round.advance(_) returned _ { scene.draw returned _ }
+  }
+
+  claim before Round.advance(_) {
+    after Round.advance(_) returned _ { Window.next_frame returned _ }
+  }
+
   pen = canvas.get_context("2d") else return
   var last_ms = await next_frame_ms()
   loop {
