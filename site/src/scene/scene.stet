@@ -15,6 +15,17 @@ import ./stack
 import ./stall
 
 pub fn draw(pen: Pen, layout: Layout, round: Round, motion: Motion) {
+  // Whatever the layout and however many layers there are, each one is drawn.
+  claim every i, layer in round.press.layers { stack.draw_layer(layer: layer, position: i) called }
+
+  // It's drawn with its own shape, and so it's past its peg when its own cloth is over its limit.
+  claim before stack.draw_layer(_, layer, outline, _) { shape.is_true_to(outline, layer.cloth) }
+  claim before stack.draw_layer(_, _, outline, i) {
+    any shape.shapes_of(shaped) returned shapes {
+      identical(shaped, round.press) and identical(outline, shapes[i])
+    }
+  }
+
   pen.reset()
   pen.line_cap = :round
   pen.line_join = :round

@@ -39,10 +39,22 @@ fn height_of(layer: Layer, press: Press) -> F64 {
     * between(1.0, 0.8, fraction(press.load))
 }
 
+// A whole cloth's shape is past its peg exactly when that cloth is over its limit.
+pub spec fn is_true_to(outline: Shape, cloth: Cloth) -> Bool {
+  cloth.is_burst() or (outline.bulge > outline.peg) == (cloth.strain > cloth.weave.limit)
+}
+
 // The shapes of the layers, from the top of the stack to the bottom.
 pub fn shapes_of(press: Press) -> List<Shape> {
+  claim result.size == press.layers.size
+  claim every i, layer in press.layers { is_true_to(result[i], layer.cloth) }
+
   var shapes = List<Shape>(), top = stack_base
   for layer in reverse press.layers {
+    invariant every up, outline in shapes {
+      is_true_to(outline, press.layers[press.layers.size - 1 - up].cloth)
+    }
+
     height = height_of(layer, press)
     top -= rack_thickness + height
     bulge = if layer.cloth.is_burst() { 10 } else { bulge_pixels(layer.cloth) }

@@ -15,6 +15,14 @@ const stretched_cloth = rgb(0xffa23e)
 const drops_per_bead = 800
 
 pub fn draw_layer(pen: Pen, layer: Layer, shape: Shape, position: Int) {
+  // A whole cloth that's over its limit is outlined in red, and tagged with a warning.
+  spec is_over = layer.cloth.strain > layer.cloth.weave.limit and not layer.cloth.is_burst()
+  claim if is_over {
+    paint.stroke(color: alarm) called and paint.label(words: "LET GO!") called
+  }
+
+  claim if not is_over { paint.label(words: "LET GO!") never called }
+
   draw_rack(pen, shape.top + shape.height)
   pen.save()
   pen.translate(0, shape.middle())
