@@ -22,7 +22,11 @@ pub type Cloth {
 
 pub fn Cloth.new(weave: Weave) -> Cloth { Cloth { weave } }
 
-pub fn Cloth.is_burst(self) -> Bool { @ticks_over == ticks_to_burst }
+pub fn Cloth.is_burst(self) -> Bool {
+  claim result == (@ticks_over >= 150)
+
+  @ticks_over == ticks_to_burst
+}
 
 // Whether the cloth is whole but over its limit, which is when the page shows it in red.
 pub fn Cloth.is_tearing(self) -> Bool {

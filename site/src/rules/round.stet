@@ -30,6 +30,7 @@ pub type Round {
   lost_at: Size?,
 }
   claim @ticks <= @market.opening_tick
+  claim @spare_ms < 10
   claim @press.row.bottles.size == @market.bottle_count
   // Nobody plays on for more than two seconds at an order that's out of reach.
   claim (@lost_at is none) == @press.is_order_in_reach()
@@ -83,10 +84,21 @@ pub fn Round.stars(self) -> Stars {
   if @ticks < @market.gran_ticks { 3 } else { 2 }
 }
 
+// The real time that the round has been given so far.
+pub spec fn Round.played_ms(self) -> Int { @ticks * 10 + @spare_ms }
+
 // Plays the time between one frame and the next.
 pub fn Round.advance(edit self, elapsed_ms: Size, is_button_held: Bool) {
   claim @press.starting_drops == old @press.starting_drops
   claim @press.layers.size == old @press.layers.size
+
+  // A tick takes 10 ms of real time, so a fast screen can't hurry a warning. Nor does the game fall
+  // behind at ten frames a second or more.
+  claim @played_ms() - old @played_ms() <= elapsed_ms
+  claim if @outcome() is none { @played_ms() - old @played_ms() == min(elapsed_ms, 100) }
+  claim every i, layer in @press.layers {
+    layer.cloth.ticks_over - (old @press.layers)[i].cloth.ticks_over <= @ticks - old @ticks
+  }
 
   // A cloth's count of 150 ticks goes up by at most 10 between two frames.
   claim every i, layer in @press.layers {
@@ -110,6 +122,11 @@ pub fn Round.advance(edit self, elapsed_ms: Size, is_button_held: Bool) {
   due_ms = @spare_ms + min(elapsed_ms, most_ticks_a_frame * tick_ms)
   @spare_ms = due_ms % tick_ms
   for _ in 0..min(due_ms / tick_ms, most_ticks_a_frame) {
+    // The proof is found without this, but takes most of a minute.
+    invariant every i, layer in @press.layers {
+      layer.cloth.ticks_over - (old @press.layers)[i].cloth.ticks_over <= @ticks - old @ticks
+    }
+
     if @outcome() is not none { return }
     @tick(is_button_held)
   }
