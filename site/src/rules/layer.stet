@@ -49,6 +49,9 @@ pub fn Layer.squeeze(edit self, load: Level) -> Size {
   claim @pulp.drops() + result == old @pulp.drops()
   claim follows_the_rules(old self, self, load)
 
+  // A whole cloth that nothing is squeezing loses no juice, and is under no strain.
+  claim if load == 0 and not old @cloth.is_burst() { result == 0 and @cloth.strain == 0 }
+
   escaped = @pulp.seep(load, @outside_pressure())
 
   // With no cloth to push against, pulp can't pack, and so its juice runs away freely.

@@ -21,12 +21,17 @@ pub type Press {
 pub fn Press.new(stack: [Recipe], bottle_count: Size) -> Press {
   claim result.row.drops() == 0 and result.spilled == 0
   claim every layer in result.layers { layer.cloth.ticks_over == 0 }
+  claim result.starting_drops == stack.sum(recipe => 5 * recipe.apple.juice)
 
   layers = stack.map(recipe => Layer(recipe))
   Press { starting_drops: layers.sum(layer => layer.pulp.drops()), layers, row: Row(bottle_count) }
 }
 
-pub fn Press.drops_in_pulp(self) -> Int { @layers.sum(layer => layer.pulp.drops()) }
+pub fn Press.drops_in_pulp(self) -> Int {
+  claim result + @row.drops() + @spilled == @starting_drops
+
+  @layers.sum(layer => layer.pulp.drops())
+}
 
 pub fn Press.is_tearing(self) -> Bool { @layers.any(layer => layer.cloth.is_tearing()) }
 
@@ -35,6 +40,10 @@ pub fn Press.burst_count(self) -> Size { @layers.count(layer => layer.cloth.is_b
 // Whether the bottles and the whole cloths hold enough for the order.
 pub fn Press.is_order_in_reach(self) -> Bool {
   claim if @row.is_full() { result }
+
+  // It's counted here from the other side: all the drops, less those on the floor or bound for it.
+  spec doomed = @layers.sum(layer => if layer.cloth.is_burst() { layer.pulp.drops() } else { 0 })
+  claim result == (@starting_drops - @spilled - doomed >= @row.bottles.size * 10_000)
 
   @row.drops() + @layers.sum(usable_drops) >= @row.bottles.size * drops_per_bottle
 }
@@ -52,6 +61,9 @@ pub fn Press.tick(edit self, is_pedaling: Bool) {
   // Nothing is taken back out of a bottle, and no juice is wasted without a reason.
   claim @row.drops() >= old @row.drops() and @spilled >= old @spilled
   claim @spilled == old @spilled or @row.is_full() or @layers.any(layer => layer.cloth.is_burst())
+
+  // Letting go never tightens the press.
+  claim is_pedaling or @load == 0 or @load < old @load
 
   // An order that's out of reach stays so. Giving up on it can't cost anyone a full row.
   claim @row.bottles.size == old @row.bottles.size

@@ -25,6 +25,7 @@ pub data Ring { drops: Size, packing: Level = 0, trickle: Size = 0 }
 
 pub type Pulp { pub readonly apple: Apple, pub readonly rings: List<Ring> }
   claim @rings.size == ring_count
+  claim @rings[0].drops <= @apple.juice
   // Juice never overshoots, so no ring is ever wetter than the one inside it.
   claim every ring in 0..rim { @rings[ring].drops >= @rings[ring + 1].drops }
 
@@ -42,6 +43,16 @@ pub fn Pulp.seal(self) -> Level { @rings[rim].packing }
 
 pub fn Pulp.pressure(self, ring: Int, load: Level) -> Int {
   @rings[ring].drops * (resting_pressure + load) / @apple.juice
+}
+
+// Pressure is never lower for more juice or more load, and fresh pulp at rest has the resting one.
+pub proof fn pressure_follows_juice_and_load(pulp: Pulp, ring: Int, load: Level, less: Level) {
+  require 0 <= ring < ring_count and less <= load
+  claim pulp.pressure(ring, load) >= pulp.pressure(ring, less)
+  claim ring == rim or pulp.pressure(ring, load) >= pulp.pressure(ring + 1, load)
+  claim if pulp.rings[ring].drops == pulp.apple.juice {
+    pulp.pressure(ring, load) == resting_pressure + load
+  }
 }
 
 // The pressure in the next ring out, or `outside` for the rim.
@@ -68,6 +79,12 @@ pub spec fn flowed_downhill(before: Pulp, after: Pulp, load: Level, outside: Siz
 pub fn Pulp.seep(edit self, load: Level, outside: Size) -> Size {
   claim @drops() + result == old @drops()
   claim flowed_downhill(old self, self, load, outside)
+  claim result == 0 or old @pressure(rim, load) > outside
+
+  // Whatever the formula for pressure, juice only goes from a wetter ring to a drier one.
+  claim every ring in 0..rim {
+    crossed(old self, self, ring) == 0 or (old @rings)[ring].drops > (old @rings)[ring + 1].drops
+  }
 
   var rings = @rings
   var arriving: Size = 0
