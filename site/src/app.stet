@@ -23,6 +23,8 @@ var sheet: Sheet? = none
 var listener = shortcuts.Listener()
 
 // A dialog covers the press, so the game has to wait.
+tested claim @sheet is none or game.phase != :running
+
 fn open(which: Sheet) {
   game.pause()
   @sheet = which

@@ -69,6 +69,25 @@ test "the help pauses the game, and closes again" {
   expect not tab.is_visible("Reading the stack") and tab.is_visible("Carry on")
 }
 
+test "no key sets the press going behind a dialog" {
+  set_time_limit(2m)
+  tab = helpers.open_small_game()
+  tab.focus("Hold to pedal")
+  tab.key_down("enter")
+  tab.key_down("space")
+  wait(1s)
+  tab.click(each("Markets", "How to play"))
+  stopped = helpers.ledger(tab)
+
+  // The keys that were pedaling are still down.
+  for key in ["enter", "space"] { tab.key_repeat(key) }
+  for key in ["p", "r"] {
+    tab.press(key)
+    wait(500ms)
+    expect helpers.ledger(tab) == stopped and stopped[1] > 0
+  }
+}
+
 test "on a phone, held either way, the page fits and the pedal is on the screen" {
   tab = open_game()
   for (width, height) in [(320, 568), (390, 760), (667, 375), (844, 390)] {

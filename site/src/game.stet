@@ -88,6 +88,12 @@ pub fn toggle_pause() {
 
 // A key that's let go in another window is never reported, and nobody there can see the cloths.
 task pause_when_away {
+  // A test can only hide a tab, which sends both events, so it wouldn't miss one of them.
+  claim before Window.wait_for(events) { events.has("blur") and events.has("visibilitychange") }
+  claim before Window.wait_for(_) {
+    after Window.wait_for(_) returned _ { pause called }
+  }
+
   loop {
     await Window.wait_for(["blur", "visibilitychange"])
     pause()
