@@ -116,3 +116,9 @@ main > footer {
   h1 { font-size: 1.05rem }
   .pedal { height: 2.6rem; font-size: 1.1rem }
 }
+
+/* The cloths have to be seen, so in a very short window it's the footer that gives way. */
+@media (max-height: 20rem) {
+  main { grid-template-rows: auto minmax(5rem, 1fr) minmax(0, auto) }
+  main > footer { overflow-y: auto }
+}

@@ -224,3 +224,44 @@ test "however late the frames are, a cloth is seen in red in 14 of them before i
   set_time_limit(3m)
   watch_five_bursts(open_small_game(), each(5, 1))
 }
+
+test "in any window, the tearing cloths are on the screen with nothing over them" {
+  set_time_limit(3m)
+  tab = open_small_game()
+  tab.click("Markets")
+  tab.click(css(".tile strong", text: "Harvest Home"))
+  tab.key_down("space")
+  wait(3500ms)
+  var press = Press(season.plans[7].stack, 7)
+  for _ in 0..350 { press.tick(true) }
+
+  // The last two are a laptop's window when it's zoomed to 300% and 400%.
+  for (width, height, pixel_ratio) in [
+    (1280, 800, 1.0), (768, 1024, 2.0), (390, 760, 3.0), (320, 568, 2.0), (844, 390, 3.0),
+    (568, 320, 2.0), (427, 230, 3.0), (320, 170, 4.0),
+  ] {
+    tab.resize(width, height, pixel_ratio: pixel_ratio)
+    canvas = tab.bounding_box(css("canvas"))
+    expect canvas.height >= 80.0 and canvas.y >= 0.0 and canvas.y + canvas.height <= F64(height)
+    expect canvas.x >= 0.0 and canvas.x + canvas.width <= F64(width)
+
+    wait(100ms)
+    for _ in 0..10 { press.tick(true) }
+    layout = layout_of(tab)
+    for i, outline in shape.shapes_of(press) {
+      cloth = press.layers[i].cloth
+      if not cloth.is_tearing() { continue }
+
+      // Pointing fails if something else is in the way.
+      for x in [-outline.reach(), 0.0, outline.reach()] {
+        point = layout.on_canvas(at(x, outline.middle()))
+        tab.point_at(css("canvas"), point.x, point.y)
+      }
+
+      edge = layout.on_canvas(at(30.0, outline.top + 2.5))
+      expect look_of(tab.color_at(css("canvas"), edge.x, edge.y)) == :red
+    }
+
+    expect press.is_tearing()
+  }
+}
