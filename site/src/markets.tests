@@ -101,6 +101,15 @@ test "a surprise mix is new each time, but starting over keeps it" {
   expect totals.size == 3
 }
 
+test "a win at a surprise mix isn't kept" {
+  set_time_limit(3m)
+  tab = open_small_game()
+  tab.click("Markets")
+  tab.click("Surprise mix")
+  play_round(tab, 2200ms, 2s)
+  expect tab.is_visible("The row is full!") and tab.stored(:local, "records") is none
+}
+
 test "Space presses a button in the list, as it would on any page" {
   tab = open_small_game()
   tab.click("Markets")

@@ -62,6 +62,12 @@ pub fn Press.tick(edit self, is_pedaling: Bool) {
   claim @row.drops() >= old @row.drops() and @spilled >= old @spilled
   claim @spilled == old @spilled or @row.is_full() or @layers.any(layer => layer.cloth.is_burst())
 
+  // A speck falls in the bottle that's being filled while any cloth is red, and at no other time.
+  claim every i, bottle in old @row.bottles {
+    is_specked = @is_tearing() and old @row.current() == i
+    @row.bottles[i].specks == bottle.specks + (if is_specked { 1 } else { 0 })
+  }
+
   // Letting go never tightens the press.
   claim is_pedaling or @load == 0 or @load < old @load
 

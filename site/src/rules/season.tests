@@ -34,6 +34,13 @@ test "Gran fills the order for a surprise mix too" (seed: u32) {
   expect_gran_fills(surprise(seed))
 }
 
+test "the time allowed is 15% to 70% more than Gran takes, rounded up to a second" {
+  for plan in plans + [surprise(1)] {
+    order = Market(plan)
+    expect order.gran_ticks * 115 / 100 <= order.opening_tick < order.gran_ticks * 170 / 100 + 100
+  }
+}
+
 test "holding the pedal down fills no order, and bursts a cloth" {
   for plan in plans {
     press = play(Market(plan), (_, _) => true)
