@@ -265,3 +265,44 @@ test "in any window, the tearing cloths are on the screen with nothing over them
     expect press.is_tearing()
   }
 }
+
+test "on an upright phone, each of five layers has its own pegs and its own countdown" {
+  set_time_limit(2m)
+  tab = open_game()
+  tab.resize(390, 760)
+  tab.click("Markets")
+  tab.click(css(".tile strong", text: "Harvest Home"))
+  var press = Press(season.plans[7].stack, 7)
+
+  // The third cloth is the patched one.
+  for i, tip in [174.0, 174.0, 162.0, 174.0, 174.0] {
+    wait(100ms)
+    y = shape.shapes_of(press)[i].middle()
+    is_white =
+      [-tip - 8.0, -tip + 4.0, tip - 4.0, tip + 8.0].map(x => color_in_scene(tab, x, y).b == 255)
+    expect is_white == [true, false, false, true]
+  }
+
+  tab.key_down("space")
+  wait(3700ms)
+  for _ in 0..370 { press.tick(true) }
+  for i, outline in shape.shapes_of(press) {
+    edge = -50.0 + 100.0 * F64(press.layers[i].cloth.ticks_over) / 150.0
+    is_red = [edge - 4.0, edge + 4.0].map(
+      x => look_of(color_in_scene(tab, x, outline.middle() + 8.0)) == :red
+    )
+    expect is_red == [true, false]
+  }
+}
+
+test "a fast screen doesn't hurry the press, and so doesn't shorten a warning" {
+  set_time_limit(2m)
+  tab = open_small_game()
+  tab.set_frame_rate(each(50, 125))
+  wait(700ms)
+  pedal(tab, 1s)
+
+  var press = Press(season.plans[0].stack, 3)
+  for _ in 0..100 { press.tick(true) }
+  expect ledger(tab)[1] == press.row.drops()
+}

@@ -23,6 +23,10 @@ pub fn draw_layer(pen: Pen, layer: Layer, shape: Shape, position: Int) {
 
   claim if not is_over { paint.label(words: "LET GO!") never called }
 
+  // The pegs show where that limit is.
+  claim layer.cloth.is_burst()
+    or (draw_peg(shape: shape, side: -1.0) called and draw_peg(shape: shape, side: 1.0) called)
+
   draw_rack(pen, shape.top + shape.height)
   pen.save()
   pen.translate(0, shape.middle())
