@@ -17,6 +17,9 @@ fn animate(canvas: HTMLCanvasElement) {
     after Round.advance(_) returned _ { Window.next_frame returned _ }
   }
 
+  // What's drawn is the round as it is now, and not as it was in some earlier frame.
+  claim before scene.draw(_, _, drawn) { identical(drawn, game.round) }
+
   pen = canvas.get_context("2d") else return
   var last_ms = await next_frame_ms()
   loop {
