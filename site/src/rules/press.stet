@@ -81,6 +81,9 @@ pub fn Press.tick(edit self, is_pedaling: Bool) {
   // A cloth that's over its limit lets pulp through with the juice.
   if @layers.any(layer => layer.cloth.is_tearing()) { @row.add_speck() }
   @spilled += leaked + @row.pour(strained)
+
+  // This is why a lost order stays lost: the drops that could still fill it never grow.
+  prove @row.drops() + @layers.sum(usable_drops) <= old (@row.drops() + @layers.sum(usable_drops))
 }
 
 // Returns the drops that came through whole cloths, and those that leaked from burst ones.
