@@ -136,3 +136,15 @@ test "a win doesn't erase what another tab saved during the round" {
   tab.click("Markets")
   expect tab.is_visible("5 of 24 stars")
 }
+
+test "letting go of Space after opening the list doesn't throw the round away" {
+  tab = open_small_game()
+  tab.key_down("space")
+  wait(2s)
+  tab.click("Markets")
+  stopped = ledger(tab)
+  tab.key_repeat("space")
+  tab.key_up("space")
+  expect ledger(tab) == stopped and stopped[1] > 0
+  expect tab.is_visible("The season")
+}
