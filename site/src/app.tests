@@ -88,6 +88,35 @@ test "no key sets the press going behind a dialog" {
   }
 }
 
+test "whatever was holding the pedal when a dialog opened, letting it go changes nothing" {
+  set_time_limit(3m)
+  tab = helpers.open_small_game()
+  tab.focus("Hold to pedal")
+  hand = each("space", "enter", "pointer")
+  if hand == "pointer" {
+    tab.hover("Hold to pedal")
+    tab.pointer_down()
+  } else {
+    tab.key_down(hand)
+  }
+
+  wait(1s)
+  opener = each("Markets", "How to play")
+  if hand == "pointer" { tab.press_in(opener, "enter") } else { tab.click(opener) }
+  wait(1s)
+  shown = tab.screen()
+  if hand == "pointer" {
+    tab.pointer_up()
+  } else {
+    for _ in 0..each(0, 3) { tab.key_repeat(hand) }
+    tab.key_up(hand)
+  }
+
+  wait(1s)
+  expect tab.screen() == shown
+  expect tab.count(css("dialog")) == 1 and helpers.ledger(tab)[1] > 0
+}
+
 test "on a phone, held either way, the page fits and the pedal is on the screen" {
   tab = open_game()
   for (width, height) in [(320, 568), (390, 760), (667, 375), (844, 390)] {
