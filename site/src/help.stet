@@ -1,10 +1,10 @@
 // How to read the stack, and the keys.
-import widgets/dialog
 import widgets/shortcuts
 import ./controls
+import ./modal { Modal }
 
 pub view Help(on.close) {
-  <dialog.Dialog class="help light" aria-label="How to play" on.close={on.close()}>
+  <Modal class="help light" aria-label="How to play" on.close={on.close()}>
     <h2>"Reading the stack"</h2>
     <p>
       "Hold Space, the button or the picture to pedal, and let go to rest. Fill every bottle before the market opens."
@@ -22,7 +22,7 @@ pub view Help(on.close) {
     </ul>
     <div class="keys"><shortcuts.Sheet commands={controls.commands}/></div>
     <footer><button class="primary" on.click={on.close()}>"Got it"</button></footer>
-  </dialog.Dialog>
+  </Modal>
 }
 
 view Sign(look: Literal, name: Str, children: view()) {

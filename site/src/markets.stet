@@ -1,7 +1,7 @@
 // The list of markets, with the player's best at each.
 import icons { Icon }
-import widgets/dialog
 import ./game
+import ./modal { Modal }
 import ./names
 import ./rules/market { Plan }
 import ./rules/season
@@ -9,7 +9,7 @@ import ./rules/season
 pub view Markets(on.close) {
   live total = season.plans.sum(plan => Int(game.records.stars_at(plan.name)))
 
-  <dialog.Dialog class="markets light" aria-label="The season" on.close={on.close()}>
+  <Modal class="markets light" aria-label="The season" on.close={on.close()}>
     <header>
       <h2>"The season"</h2>
       <p>"{@total} of {3 * season.plans.size} stars"</p>
@@ -39,7 +39,7 @@ pub view Markets(on.close) {
       </button>
       <button on.click={on.close()}>"Close"</button>
     </footer>
-  </dialog.Dialog>
+  </Modal>
 }
 
 view Tile(plan: Plan, is_current: Bool, on.pick) {
