@@ -145,3 +145,10 @@ test "an Enter that's still down from pedaling doesn't dismiss the result" {
   tab.key_repeat("enter")
   expect heading(tab) == ["Too much on the floor"]
 }
+
+test "a double click on Watch Gran shows Gran, and doesn't take the bicycle from her" {
+  tab = helpers.open_game()
+  tab.double_click("Watch Gran do it")
+  wait(1s)
+  expect heading(tab) == ["“Push…”"]
+}
