@@ -117,6 +117,54 @@ test "whatever was holding the pedal when a dialog opened, letting it go changes
   expect tab.count(css("dialog")) == 1 and helpers.ledger(tab)[1] > 0
 }
 
+// Clicks once in one tab and twice in the other, and expects them to show the same.
+fn click_in_both(once: BrowserTab, twice: BrowserTab, targets: [Text]) {
+  for target in targets {
+    once.click(target)
+    twice.double_click(target)
+    wait(600ms)
+    expect twice.screen() == once.screen()
+  }
+}
+
+test "a double click on a card or in a dialog does just what one click does" {
+  set_time_limit(3m)
+  (once, twice) = (open_game(), open_game())
+  (width, height) = each((760, 460), (390, 760))
+  for tab in [once, twice] { tab.resize(width, height) }
+  click_in_both(once, twice, ["Watch Gran do it", "Pause", "Carry on", "My turn"])
+  click_in_both(once, twice, ["How to play", "Got it", "Markets", "Close"])
+  click_in_both(once, twice, ["Markets", css(".tile strong", text: "Rag Market")])
+  click_in_both(once, twice, ["Markets", css(".tile strong", text: "First Pressing")])
+  for tab in [once, twice] { tab.key_down("space") }
+  wait(7s)
+  for tab in [once, twice] { tab.key_up("space") }
+  click_in_both(once, twice, ["Try again"])
+}
+
+test "a push that's meant for the pedal counts, however soon it follows a click or another push" {
+  tab = open_game()
+  for (target, delay) in [("Hold to pedal", 0ms), (css("canvas"), 600ms)] {
+    tab.click("Start over")
+    (button, canvas) = (tab.bounding_box("Watch Gran do it"), tab.bounding_box(css("canvas")))
+    tab.click("Watch Gran do it")
+    wait(delay)
+
+    // On the picture, this is the very spot that was clicked.
+    if target == "Hold to pedal" {
+      tab.hover(target)
+    } else {
+      tab.point_at(target, button.x + button.width / 2.0, button.y + button.height / 2.0 - canvas.y)
+    }
+
+    for _ in 0..3 {
+      tab.pointer_down()
+      expect is_pedal_down(tab) and tab.count(css(".note")) == 0
+      tab.pointer_up()
+    }
+  }
+}
+
 test "on a phone, held either way, the page fits and the pedal is on the screen" {
   tab = open_game()
   for (width, height) in [(320, 568), (390, 760), (667, 375), (844, 390)] {
