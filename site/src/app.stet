@@ -2,6 +2,7 @@
 import widgets/shortcuts
 import widgets/tooltips
 import ./cards { Card }
+import ./clicks
 import ./controls { Tools }
 import ./game
 import ./help { Help }
@@ -45,7 +46,7 @@ view Page() {
         on.pointercancel={pointer_up(event)}
         on.contextmenu={event.prevent_default()}
       />
-      <Card/>
+      <div on.pointerdown={clicks.note(event)}><Card/></div>
     </div>
     <footer><Ledger/><Pedal/><Coach/></footer>
     if @sheet == :markets { <Markets on.close={@sheet = none}/> }
@@ -73,7 +74,7 @@ view Pedal() {
 }
 
 fn pointer_down(event: PointerEvent) {
-  if event.button == 0 { game.hold(:pointer(event.id)) }
+  if event.button == 0 and not clicks.is_second(event) { game.hold(:pointer(event.id)) }
 }
 
 fn pointer_up(event: PointerEvent) { game.release(:pointer(event.id)) }
