@@ -67,3 +67,13 @@ test "pedaling takes over from Gran, but keeps none of her cider" {
   wait(1s)
   expect ledger(tab)[1] > 0
 }
+
+test "Gran carries on after a pause that came before her first frame" {
+  tab = open_small_game()
+  tab.click("Watch Gran do it")
+  tab.press("p")
+  wait(1s)
+  tab.press("p")
+  wait(1s)
+  expect ledger(tab)[1] > 0
+}
