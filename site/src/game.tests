@@ -77,3 +77,34 @@ test "Gran carries on after a pause that came before her first frame" {
   wait(1s)
   expect ledger(tab)[1] > 0
 }
+
+test "whoever is riding, and however and whenever the game is stopped, it can be carried on" {
+  set_time_limit(3m)
+  tab = open_small_game()
+  is_gran = each(true, false)
+  for delay in [0ms, 100ms] {
+    for way in ["P", "Pause", "hiding", "a dialog"] {
+      tab.press("r")
+      if is_gran { tab.click("Watch Gran do it") } else { tab.press("space") }
+      wait(delay)
+      match way {
+        "P" => tab.press("p")
+        "Pause" => tab.click("Pause")
+        "hiding" => {
+          tab.hide()
+          tab.show()
+        }
+        else => {
+          tab.click("Markets")
+          tab.press("escape")
+        }
+      }
+
+      wait(1s)
+      expect tab.is_visible("Carry on") and progress(tab)[1] == "37 s"
+      tab.press("p")
+      wait(1200ms)
+      expect progress(tab)[1] == "36 s"
+    }
+  }
+}
