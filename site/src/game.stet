@@ -13,6 +13,9 @@ pub type Hand = key(name: Text) | pointer(id: Int)
 
 pub type Phase = ready | running | paused | over
 
+// The phase that a round is in until it's over.
+type Going = Phase where it != :over
+
 live saved = storage.slot("records", Records {})
 pub live records = @saved.value
 
@@ -21,7 +24,7 @@ pub var stop: Size? = @records.place_in(season.plans)
 pub var round = Round(Market(season.plans[@stop else 0]), :player)
 pub var motion = Motion(@round.press)
 var hands = Set<Hand>()
-var is_running = false
+var going: Going = :ready
 
 pub live is_held = not @hands.is_empty()
 
@@ -31,15 +34,7 @@ pub live next_stop: Size? = if @stop is some(stop) and stop + 1 < season.plans.s
   none
 }
 
-pub live phase: Phase = if @round.outcome() is not none {
-  :over
-} else if @is_running {
-  :running
-} else if @round.ticks > 0 {
-  :paused
-} else {
-  :ready
-}
+pub live phase: Phase = if @round.outcome() is none { @going } else { :over }
 
 pub live is_pedaling = @phase == :running and @round.is_pedaling
 
@@ -47,7 +42,7 @@ fn set_up(market: Market, rider: Rider) {
   @round = Round(market, rider)
   @motion = Motion(@round.press)
   @hands = Set<Hand>()
-  @is_running = false
+  @going = :ready
 }
 
 pub fn start_over() { set_up(copy @round.market, :player) }
@@ -74,11 +69,11 @@ pub fn watch_gran() {
 
 fn run() {
   sound.wake()
-  @is_running = true
+  @going = :running
 }
 
 pub fn pause() {
-  @is_running = false
+  if @going == :running { @going = :paused }
   @hands = Set<Hand>()
 }
 
