@@ -1,11 +1,52 @@
 // How the page fits windows of every size.
-import test_tabs { css }
+import test_tabs { BoundingBox, css }
 import ./helpers { open_game }
 
 with test_tabs
+
+// These include both sides of each size at which the styles change.
+const widths = [320, 360, 427, 480, 568, 607, 609, 667, 844, 895, 897, 1280]
+const heights = [100, 140, 170, 200, 230, 270, 319, 321, 375, 447, 449, 511, 513, 568, 800]
+
+fn window_of(width: Int, height: Int) -> BoundingBox {
+  BoundingBox { x: 0.0, y: 0.0, width: F64(width), height: F64(height) }
+}
+
+// This allows for the fractions of a pixel that a browser rounds away.
+fn is_inside(part: BoundingBox, whole: BoundingBox) -> Bool {
+  part.x > whole.x - 1.0
+    and part.x + part.width < whole.x + whole.width + 1.0
+    and part.y > whole.y - 1.0
+    and part.y + part.height < whole.y + whole.height + 1.0
+}
 
 test "on a small phone on its side, the press is big enough to read" {
   tab = open_game()
   tab.resize(568, 320)
   expect tab.bounding_box(css("canvas")).height >= 200.0
+}
+
+test "in any window the picture has two fifths of the height, and nothing is cut off or overlaps" {
+  set_time_limit(5m)
+  tab = open_game()
+
+  // Five layers have the longest figures.
+  tab.click("Markets")
+  tab.click(css(".tile strong", text: "Harvest Home"))
+  var misfits = List<(Int, Int)>()
+  for width in widths {
+    for height in heights {
+      tab.resize(width, height)
+
+      // Under 200 pixels, the footer may have to be scrolled.
+      footer = if height >= 200 { ", .pedal, .coach, .ledger dt, .ledger dd" } else { "" }
+      parts = tab.bounding_boxes(css("canvas, .tools button, .progress dt, .progress dd{footer}"))
+      fits = tab.bounding_box(css("canvas")).height >= 0.4 * F64(height)
+        and parts.all(part => is_inside(part, window_of(width, height)))
+        and parts.all(part => parts.count(other => other.overlaps(part)) == 1)
+      if not fits { misfits.push((width, height)) }
+    }
+  }
+
+  expect misfits == []
 }
