@@ -110,15 +110,32 @@ main > footer {
   .pedal { margin-bottom: 0.25rem }
 }
 
-@media (max-height: 32rem) and (min-width: 38rem) {
-  main > header { padding: 0 0.75rem }
+@media (height < 32rem) and (width > 38rem) {
+  main > header { gap: 0 0.5rem; padding: 0 0.4rem 0 0.75rem }
+  .tools { gap: 0 }
+  .tools button { min-width: 2.2rem; padding-inline: 0.4rem }
   main > footer { grid-template-columns: 1.3fr 10rem 1fr; gap: 1rem; padding: 0.3rem 0.75rem 0.5rem }
   h1 { font-size: 1.05rem }
   .pedal { height: 2.6rem; font-size: 1.1rem }
 }
 
+/* A window that's both narrow and short has no rows to spare, nor room for the title. */
+@media (max-width: 38rem) and (max-height: 28rem) {
+  main > header { grid-template: "progress tools" / 1fr auto; padding: 0 0.2rem 0 0.5rem }
+  h1 { position: absolute; clip-path: inset(50%) }
+  .tools button { min-width: 2rem; width: 2rem; padding-inline: 0 }
+
+  main > footer {
+    grid-template: "coach coach" "ledger pedal" / minmax(14.5rem, 3fr) 2fr;
+    gap: 0.1rem 0.5rem;
+    padding: 0.15rem 0.5rem 0.3rem;
+  }
+
+  .pedal { height: 2.6rem; font-size: clamp(0.8rem, 3.4vw, 1.1rem); line-height: 1.1 }
+}
+
 /* The cloths have to be seen, so in a very short window it's the footer that gives way. */
 @media (max-height: 20rem) {
-  main { grid-template-rows: auto minmax(5rem, 1fr) minmax(0, auto) }
+  main { grid-template-rows: auto minmax(min(5rem, 50dvh), 1fr) minmax(0, auto) }
   main > footer { overflow-y: auto }
 }

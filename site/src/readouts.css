@@ -43,3 +43,12 @@ dd { margin: 0; font-weight: 600; font-variant-numeric: tabular-nums; white-spac
   .progress { gap: 0.75rem }
   .coach { font-size: 0.95rem }
 }
+
+@media (max-width: 38rem) and (max-height: 28rem) {
+  .progress { justify-content: start; gap: 1rem }
+  .progress > div { flex-direction: column; gap: 0; line-height: 1.1 }
+  .progress dd { font-size: 1.05rem }
+  dt { font-size: 0.72rem }
+  .ledger { line-height: 1.2 }
+  .coach { font-size: clamp(0.8rem, 3.4vw, 0.95rem) }
+}

@@ -5,8 +5,8 @@ import ./helpers { open_game }
 with test_tabs
 
 // These include both sides of each size at which the styles change.
-const widths = [320, 360, 427, 480, 568, 607, 609, 667, 844, 895, 897, 1280]
-const heights = [100, 140, 170, 200, 230, 270, 319, 321, 375, 447, 449, 511, 513, 568, 800]
+const widths = [320, 360, 427, 480, 568, 607, 608, 609, 667, 844, 895, 897, 1280]
+const heights = [100, 140, 170, 200, 230, 270, 319, 321, 375, 447, 449, 511, 512, 513, 568, 800]
 
 fn window_of(width: Int, height: Int) -> BoundingBox {
   BoundingBox { x: 0.0, y: 0.0, width: F64(width), height: F64(height) }
