@@ -1,6 +1,6 @@
 // How the page fits windows of every size.
-import test_tabs { BoundingBox, css }
-import ./helpers { open_game }
+import test_tabs { BoundingBox, BrowserTab, css, wait }
+import ./helpers { open_game, pedal }
 
 with test_tabs
 
@@ -49,4 +49,21 @@ test "in any window the picture has two fifths of the height, and nothing is cut
   }
 
   expect misfits == []
+}
+
+// Whether all the parts can be seen without scrolling their card or dialog.
+fn shows(tab: BrowserTab, frame: Str, parts: Str) -> Bool {
+  whole = tab.bounding_box(css(frame))
+  tab.bounding_boxes(css("{frame} :is({parts})")).all(part => is_inside(part, whole))
+}
+
+test "on a phone on its side, the result and the help open at their headings" {
+  set_time_limit(2m)
+  tab = open_game()
+  tab.resize(667, 300)
+  pedal(tab, 7s)
+  is_result_seen = shows(tab, ".results", "h2")
+  tab.click("How to play")
+  wait(500ms)
+  expect (is_result_seen, shows(tab, "dialog", "h2")) == (true, true)
 }
