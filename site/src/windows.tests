@@ -67,3 +67,45 @@ test "on a phone on its side, the result and the help open at their headings" {
   wait(500ms)
   expect (is_result_seen, shows(tab, "dialog", "h2")) == (true, true)
 }
+
+test "from 270 pixels high, a card's heading, stars and buttons are seen without scrolling" {
+  set_time_limit(5m)
+  tab = helpers.open_small_game()
+  match each("won", "too late", "spilled", "paused", "Gran's") {
+    "won" => helpers.play_round(tab, 2500ms, 2s)
+    "too late" => helpers.play_round(tab, 100ms, 37s)
+    "spilled" => pedal(tab, 7s)
+    "paused" => {
+      pedal(tab, 1s)
+      tab.click("Pause")
+    }
+    else => {
+      tab.click("Watch Gran do it")
+      wait(23s)
+    }
+  }
+
+  var misfits = List<(Int, Int)>()
+  for width in [320, 427, 568, 667, 1280] {
+    for height in [270, 321, 375, 449, 513, 568] {
+      tab.resize(width, height)
+      if not shows(tab, ".note", "h2, li, button") { misfits.push((width, height)) }
+    }
+  }
+
+  expect misfits == []
+}
+
+test "a dialog opens at its heading, even if it has to be scrolled" {
+  set_time_limit(2m)
+  tab = open_game()
+  for (width, height) in [(320, 568), (390, 660), (568, 320), (844, 340), (1280, 800)] {
+    tab.resize(width, height)
+    for opener in ["How to play", "Markets"] {
+      tab.click(opener)
+      wait(600ms)
+      expect shows(tab, "dialog", "h2")
+      tab.press("escape")
+    }
+  }
+}
