@@ -75,6 +75,26 @@ li strong { margin-inline-start: auto; font-variant-numeric: tabular-nums; white
   .lesson { font-size: 0.95rem }
 }
 
+/* The browser scrolls to the button that has the focus, so here the lesson comes after it. */
+@container (height < 20rem) {
+  .results {
+    display: flex;
+    flex-direction: column;
+    inset: 0.25rem auto auto 0.5rem;
+    width: min(22rem, 100% - 1rem);
+    max-height: calc(100% - 0.5rem);
+    padding-block: 0.4rem;
+  }
+
+  .results .kicker { display: none }
+  .results h2 { font-size: 1.1rem }
+  .results ul { margin: 0.1rem 0 0 }
+  .results li { padding: 0; line-height: 1.3rem }
+  .results footer { margin-top: 0.4rem }
+  .star :global(svg) { width: 1.15rem; height: 1.15rem }
+  .lesson { order: 1 }
+}
+
 @media (prefers-reduced-motion: no-preference) {
   .met .star { animation: pop 0.45s backwards }
   .met:nth-child(2) .star { animation-delay: 0.25s }

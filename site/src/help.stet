@@ -5,7 +5,8 @@ import ./modal { Modal }
 
 pub view Help(on.close) {
   <Modal class="help light" aria-label="How to play" on.close={on.close()}>
-    <h2>"Reading the stack"</h2>
+    // With the focus on the button, a small window would open at the last lines.
+    <h2 tabindex="-1" autofocus>"Reading the stack"</h2>
     <p>
       "Hold Space, the button or the picture to pedal, and let go to rest. Fill every bottle before the market opens."
     </p>
