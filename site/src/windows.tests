@@ -1,6 +1,8 @@
 // How the page fits windows of every size.
 import test_tabs { BoundingBox, BrowserTab, css, wait }
 import ./helpers { open_game, pedal }
+import ./scene/layout { Layout }
+import ./scene/paint { at }
 
 with test_tabs
 
@@ -108,4 +110,41 @@ test "a dialog opens at its heading, even if it has to be scrolled" {
       tab.press("escape")
     }
   }
+}
+
+// The part of the window that has the layers and their pegs.
+fn stack_in(tab: BrowserTab) -> BoundingBox {
+  canvas = tab.bounding_box(css("canvas"))
+  layout = Layout(canvas.width, canvas.height)
+  corner = layout.on_canvas(at(-200.0, -460.0))
+  BoundingBox {
+    x: canvas.x + corner.x,
+    y: canvas.y + corner.y,
+    width: 400.0 * layout.scale,
+    height: 282.0 * layout.scale,
+  }
+}
+
+// How many elements lie across a part of the window, apart from their owner and what it's inside.
+fn count_over(tab: BrowserTab, part: BoundingBox, owner: Str) -> Int {
+  others = tab.bounding_boxes(css("body :not({owner}, :has({owner}))"))
+  others.count(other => other.overlaps(part))
+}
+
+fn count_over_stack_and_pedal(tab: BrowserTab) -> List<Int> {
+  [
+    count_over(tab, stack_in(tab), "canvas"),
+    count_over(tab, tab.bounding_box(css(".pedal")), ".pedal"),
+  ]
+}
+
+test "a save that failed doesn't leave a notice over the pedal or the cloths" {
+  set_time_limit(2m)
+  tab = open_game()
+  tab.set_storage_full(true)
+  tab.press("m")
+  pedal(tab, 1s)
+  on_desktop = count_over_stack_and_pedal(tab)
+  tab.resize(320, 140)
+  expect on_desktop + count_over_stack_and_pedal(tab) == [0, 0, 0, 0]
 }
