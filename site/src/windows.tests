@@ -148,3 +148,24 @@ test "a save that failed doesn't leave a notice over the pedal or the cloths" {
   tab.resize(320, 140)
   expect on_desktop + count_over_stack_and_pedal(tab) == [0, 0, 0, 0]
 }
+
+test "whatever came before, nothing lies over the cloths or the pedal while the player rides" {
+  set_time_limit(5m)
+  tab = helpers.open_small_game()
+  tab.set_storage_full(true)
+  if each(false, true) { helpers.play_round(tab, 2500ms, 2s) }
+
+  var covered = List<(Int, Int, Text)>()
+  for (width, height) in [(320, 170), (360, 230), (568, 320), (390, 760)] {
+    tab.resize(width, height)
+    for tool in ["Start over", "Mute", "Pause"] {
+      tab.press("r")
+      tab.press("space")
+      if tool == "Pause" { tab.hover(tool) } else { tab.click(tool) }
+      pedal(tab, 600ms)
+      if count_over_stack_and_pedal(tab) != [0, 0] { covered.push((width, height, tool)) }
+    }
+  }
+
+  expect covered == []
+}
