@@ -51,7 +51,9 @@ view Page() {
     <footer><Ledger/><Pedal/><Coach/></footer>
     if @sheet == :markets { <Markets on.close={@sheet = none}/> }
     if @sheet == :help { <Help on.close={@sheet = none}/> }
-    <tooltips.Tooltips/>
+
+    // A tooltip stays for as long as its button has the focus, and could hide a cloth or the clock.
+    if not game.is_player_riding { <tooltips.Tooltips/> }
   </main>
 }
 

@@ -60,6 +60,15 @@ test "muting is remembered, and M undoes it" {
   expect tab.attribute("Mute", "aria-pressed") == "false"
 }
 
+test "a button's tooltip is back once the player stops riding" {
+  tab = open_game()
+  helpers.pedal(tab, 500ms)
+  tab.press("p")
+  tab.hover("Mute")
+  wait(1s)
+  expect tab.has_text(test_tabs.role(:tooltip), "Mute")
+}
+
 test "the help pauses the game, and closes again" {
   tab = open_game()
   helpers.pedal(tab, 500ms)

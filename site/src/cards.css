@@ -25,6 +25,7 @@ footer { display: flex; flex-wrap: wrap; gap: 0.5rem; margin-top: 0.8rem }
 }
 
 .order { font-weight: 700 }
+.unsaved { color: #a5301a; font-weight: 700 }
 .lesson { font: italic 1.05rem / 1.3 var(--font-heading) }
 
 ul { margin: 0.6rem 0; padding: 0; list-style: none }

@@ -87,6 +87,9 @@ view Results(outcome: Outcome) {
         if outcome == :filled { "{names.time(game.round.ticks)}" } else { "unfinished" }
       </Goal>
     </ul>
+    if @stars > 0 and game.stop is not none and game.has_save_failed {
+      <p class="unsaved" role="alert">"This result couldn't be saved on this device."</p>
+    }
     <PaceChart round={game.round}/>
     <p class="lesson">{lesson(game.round)}</p>
     <footer>

@@ -16,8 +16,10 @@ pub type Phase = ready | running | paused | over
 // The phase that a round is in until it's over.
 type Going = Phase where it != :over
 
-live saved = storage.slot("records", Records {})
+// The usual notice of a failed save would lie over the game, so the result's card tells of it.
+live saved = storage.slot("records", Records {}, shows_notice: false)
 pub live records = @saved.value
+pub live has_save_failed = @saved.has_failed
 
 // The position of the market in the season, or none for a surprise mix.
 pub var stop: Size? = @records.place_in(season.plans)
@@ -36,6 +38,7 @@ pub live next_stop: Size? = if @stop is some(stop) and stop + 1 < season.plans.s
 
 pub live phase: Phase = if @round.outcome() is none { @going } else { :over }
 
+pub live is_player_riding = @phase == :running and @round.rider == :player
 pub live is_pedaling = @phase == :running and @round.is_pedaling
 
 fn set_up(market: Market, rider: Rider) {

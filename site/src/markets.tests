@@ -15,6 +15,7 @@ test "a win is kept over a reload, and the player picks up at the next market" {
   tab = open_small_game()
   play_round(tab, 2500ms, 2s)
   time = tab.texts(css(".results li strong"))[2]
+  expect tab.texts(role(:alert)) == []
   tab.reload()
   expect tab.is_visible("Market 2 of 8")
   tab.click("Markets")
@@ -122,6 +123,7 @@ test "a win still shows, and the game goes on, when there's no room to save it" 
   tab = open_small_game()
   tab.set_storage_full(true)
   play_round(tab, 2500ms, 2s)
+  expect tab.texts(role(:alert)) == ["This result couldn't be saved on this device."]
   tab.click("Next market")
   pedal(tab, 1500ms)
   expect ledger(tab)[1] > 0

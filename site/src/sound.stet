@@ -3,7 +3,8 @@ import browser
 import storage
 import ./cues { Cue }
 
-live muted = storage.slot("muted", false)
+// If this can't be saved it still lasts for the visit, which isn't worth a notice over the game.
+live muted = storage.slot("muted", false, shows_notice: false)
 pub live is_muted = @muted.value
 
 // A browser allows sound only after a click or a key press, so this is made by the first of those.
