@@ -90,3 +90,10 @@ test "there's a rhythm that beats Gran with clear cider at every market of the s
 
   expect rhythms.size == plans.size
 }
+
+// Of all the surprise mixes, this is the one at which a search took longest to beat her.
+test "Gran can be beaten at five layers of crab apples, though only just" {
+  order = Market(Plan { ..surprise(1), stack: List.filled(5, crab) })
+  hurried = Market { ..order, opening_tick: order.gran_ticks - 1 }
+  expect play(hurried, (_, tick) => tick % 580 < 360).row.clear_count() == order.bottle_count
+}
