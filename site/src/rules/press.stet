@@ -53,6 +53,12 @@ fn usable_drops(layer: Layer) -> Int {
   if layer.cloth.is_burst() { 0 } else { layer.pulp.drops() }
 }
 
+// Whether every cloth that was whole is still whole.
+spec fn bursts_none(before: [Layer], after: [Layer]) -> Bool {
+  before.size == after.size
+    and every i in 0..before.size { after[i].cloth.is_burst() == before[i].cloth.is_burst() }
+}
+
 // Runs the press for one tick.
 pub fn Press.tick(edit self, is_pedaling: Bool) {
   claim @starting_drops == old @starting_drops and @layers.size == old @layers.size
@@ -61,6 +67,11 @@ pub fn Press.tick(edit self, is_pedaling: Bool) {
   // Nothing is taken back out of a bottle, and no juice is wasted without a reason.
   claim @row.drops() >= old @row.drops() and @spilled >= old @spilled
   claim @spilled == old @spilled or @row.is_full() or @layers.any(layer => layer.cloth.is_burst())
+
+  // One burst cloth costs no juice from the others. What leaves a whole one goes into a bottle.
+  claim if bursts_none(old @layers, @layers) and not @row.is_full() {
+    @row.drops() + @layers.sum(usable_drops) == old (@row.drops() + @layers.sum(usable_drops))
+  }
 
   // A speck falls in the bottle that's being filled while any cloth is red, and at no other time.
   claim every i, bottle in old @row.bottles {
@@ -94,6 +105,9 @@ fn squeeze_all(edit layers: List<Layer>, load: Level) -> (Size, Size) {
   claim every i in 0..layers.size { follows_the_rules((old layers)[i], layers[i], load) }
   claim result.1 == 0 or layers.any(layer => layer.cloth.is_burst())
   claim layers.sum(usable_drops) + result.0 <= old layers.sum(usable_drops)
+  claim if bursts_none(old layers, layers) {
+    layers.sum(usable_drops) + result.0 == old layers.sum(usable_drops)
+  }
 
   var strained: Size = 0, leaked: Size = 0
   for edit layer in layers {

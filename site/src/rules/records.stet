@@ -15,6 +15,7 @@ pub fn Records.stars_at(self, name: Str) -> Stars { @best.get(name)?.stars else 
 // Keeps a result if it has more stars than the best so far, or as many in less time.
 pub fn Records.add(edit self, name: Str, new: Best) {
   claim @stars_at(name) == max(old @stars_at(name), new.stars)
+  claim if new.stars > old @stars_at(name) { @best.get(name) == new }
   claim if (old @best).get(name) is some(kept) and kept.stars >= new.stars {
     is_quicker = kept.stars > 0 and kept.stars == new.stars and new.ticks < kept.ticks
     @best.get(name) == (if is_quicker { new } else { kept })
