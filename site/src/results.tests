@@ -109,3 +109,118 @@ test "R starts over at once after a win, which has been saved" {
   expect tab.count(css("li:nth-child(1) .won")) == 3
   expect tab.texts(css(".tile small"))[0] == "20.54 s"
 }
+
+type Hand = enter | mouse | finger
+
+// Enter goes to whatever has the focus, wherever the others are aimed.
+fn Hand.go_down(self, tab: BrowserTab, target: Str, x: F64 = 10.0, y: F64 = 10.0) {
+  match self {
+    :enter => tab.key_down("enter")
+    :mouse => {
+      tab.point_at(target, x, y)
+      tab.pointer_down()
+    }
+    :finger => tab.finger_down(target, x, y)
+  }
+}
+
+fn Hand.come_up(self, tab: BrowserTab) {
+  match self {
+    :enter => {
+      tab.key_repeat("enter")
+      tab.key_up("enter")
+    }
+    :mouse => tab.pointer_up()
+    :finger => tab.finger_up()
+  }
+}
+
+fn Hand.press(self, tab: BrowserTab, target: Str) {
+  @go_down(tab, target)
+  @come_up(tab)
+}
+
+test "however a round ends, no button takes a press for a second, and then Enter takes the main one" {
+  set_time_limit(5m)
+  tab = open_small_game()
+  ending = each("The row is full!", "Too much on the floor", "The market opened without you")
+  is_won = ending == "The row is full!"
+  if is_won {
+    win_with_enter(tab)
+    tab.key_up("enter")
+  } else if ending == "Too much on the floor" {
+    burst_the_cloths(tab)
+  } else {
+    pedal(tab, 1s)
+    wait(35s)
+    wait_for_result(tab)
+  }
+
+  buttons: List<Text> = if is_won { ["Next market", "Try again"] } else { ["Try again"] }
+  (card, drops) = (tab.texts(css(".results")), ledger(tab))
+  expect heading(tab) == [ending]
+
+  // These are the first and the last millisecond of the wait.
+  for delay in [0ms, 999ms] {
+    wait(delay)
+    for button in buttons {
+      for hand in Hand.all {
+        hand.press(tab, button)
+        expect tab.texts(css(".results")) == card and ledger(tab) == drops
+        expect tab.is_focused(buttons[0])
+      }
+    }
+  }
+
+  wait(1ms)
+  tab.press("enter")
+  expect heading(tab) == [if is_won { "Russet Fair" } else { "First Pressing" }]
+}
+
+test "whatever a press is made with, it counts by when it began and not by when it ended" {
+  set_time_limit(5m)
+  tab = open_on_phone()
+  hand = each(Hand.enter, :mouse, :finger)
+  for (start, length) in [(0ms, 1s), (999ms, 1ms), (500ms, 3s)] {
+    burst_the_cloths(tab)
+    wait(start)
+    hand.go_down(tab, "Try again")
+    wait(length)
+    hand.come_up(tab)
+    expect has_result(tab)
+    hand.press(tab, "Try again")
+    expect ledger(tab) == [75_000, 0, 0, 75_000]
+  }
+}
+
+test "a push that began before the result doesn't press the button that appears under it" {
+  set_time_limit(5m)
+  tab = open_on_phone()
+  burst_the_cloths(tab)
+  (button, canvas) = (tab.bounding_box("Try again"), tab.bounding_box(css("canvas")))
+  for hand in Hand.all {
+    tab.press("r")
+    pedal(tab, 6s)
+    tab.focus("Hold to pedal")
+    hand.go_down(tab, css("canvas"), x: button.x + 10.0, y: button.y + 10.0 - canvas.y)
+    wait_for_result(tab)
+    wait(1s)
+    hand.come_up(tab)
+    expect has_result(tab)
+  }
+}
+
+test "an early press doesn't count because a later one has begun beside it" {
+  set_time_limit(2m)
+  tab = open_on_phone()
+  for (early, late) in [(Hand.mouse, Hand.finger), (Hand.finger, Hand.mouse)] {
+    burst_the_cloths(tab)
+    early.go_down(tab, "Try again")
+    wait(1s)
+    late.go_down(tab, "Try again")
+    early.come_up(tab)
+    expect has_result(tab)
+    late.come_up(tab)
+    tab.press("r")
+  }
+}
