@@ -32,7 +32,14 @@ fn open(which: Sheet) {
 }
 
 view Page() {
-  <main class="dark" on.keydown={key_down(event)} on.keyup={key_up(event)}>
+  <main
+    class="dark"
+    on.keydown={key_down(event)}
+    on.keyup={key_up(event)}
+    on.pointerdown={clicks.begin_press(event)}
+    on.pointerup={clicks.end_press(event)}
+    on.pointercancel={clicks.end_press(event)}
+  >
     <header>
       <h1>"Easy on the Apples"</h1>
       <Progress/>

@@ -146,9 +146,10 @@ test "a double click on a card or in a dialog does just what one click does" {
   click_in_both(once, twice, ["Markets", css(".tile strong", text: "Rag Market")])
   click_in_both(once, twice, ["Markets", css(".tile strong", text: "First Pressing")])
   for tab in [once, twice] { tab.key_down("space") }
-  wait(7s)
+  wait(8s)
   for tab in [once, twice] { tab.key_up("space") }
   click_in_both(once, twice, ["Try again"])
+  expect once.is_visible("Watch Gran do it")
 }
 
 test "a push that's meant for the pedal counts, however soon it follows a click or another push" {

@@ -1,10 +1,15 @@
 // The cards that lie over the picture before and after a round.
+import browser
 import icons { Icon }
 import ./chart { PaceChart }
+import ./clicks
 import ./game
 import ./names
 import ./rules/round { Outcome, Round }
 import ./rules/season
+
+// The player may still be pedaling when the result appears, so its buttons wait for this long.
+const result_wait = 1s
 
 // While the player is riding, there's no card, so nothing can hide a cloth.
 pub view Card() {
@@ -92,17 +97,51 @@ view Results(outcome: Outcome) {
     }
     <PaceChart round={game.round}/>
     <p class="lesson">{lesson(game.round)}</p>
-    <footer>
-      if @stars > 0 {
-        <button class="primary" autofocus on.click={game.go_to_next()}>
-          if game.next_stop is none { "Surprise mix" } else { "Next market" }
-        </button>
-      }
-      <button class.primary={@stars == 0} autofocus={@stars == 0} on.click={game.start_over()}>
-        "Try again"
-      </button>
-    </footer>
+    <ResultButtons is_won={@stars > 0}/>
   </section>
+}
+
+view ResultButtons(is_won: Bool) {
+  // No button here takes the result away for a press that began before it had shown for a second.
+  claim before game.set_up(_, _) {
+    any clicks.began_ms(_) returned some(began_ms) { began_ms >= @shown_ms + 1000.0 }
+  }
+
+  var shown_ms = window.performance.now()
+  var is_waiting = true
+
+  // This only changes their look. A press goes by its own time, since a busy page may hear it late.
+  task end_wait {
+    await sleep(result_wait)
+    @is_waiting = false
+  }
+
+  fn counts(event: PointerEvent) -> Bool {
+    began_ms = clicks.began_ms(event) else return false
+    began_ms >= @shown_ms + F64(result_wait.ms())
+  }
+
+  // A press that doesn't count mustn't move the focus either, which would change what Enter does.
+  <footer on.mousedown={if not counts(event) { event.prevent_default() }}>
+    if is_won {
+      <button
+        class="primary"
+        autofocus
+        aria-disabled={@is_waiting}
+        on.click={if counts(event) { game.go_to_next() }}
+      >
+        if game.next_stop is none { "Surprise mix" } else { "Next market" }
+      </button>
+    }
+    <button
+      class.primary={not is_won}
+      autofocus={not is_won}
+      aria-disabled={@is_waiting}
+      on.click={if counts(event) { game.start_over() }}
+    >
+      "Try again"
+    </button>
+  </footer>
 }
 
 view Goal(is_met: Bool, name: Str, children: view()) {

@@ -1,5 +1,5 @@
-// A click can take its card or its dialog away, and leave the picture under the pointer. This tells
-// the second half of a double click from a push on the pedal.
+// Tells a click from a push on the pedal. A click can take its card or its dialog away, and leave
+// the picture under the second half of a double click. And a card can appear under a push.
 
 const double_click_ms = 500.0
 const double_click_pixels = 24.0
@@ -17,4 +17,24 @@ pub fn is_second(event: PointerEvent) -> Bool {
   first = @last else return false
   event.time_stamp - first.ms < double_click_ms
     and (event.client_x - first.x).hypot(event.client_y - first.y) < double_click_pixels
+}
+
+// When each pointer that's down went down, by its id.
+var down_ms = Map<Int, F64>()
+
+// When the press began whose pointer has just gone down or come up. Its click comes straight after.
+var latest_press_ms: F64? = none
+
+// Call these two for every pointer, since a finger can click a button that it didn't go down on.
+pub fn begin_press(event: PointerEvent) {
+  @down_ms[event.id] = event.time_stamp
+  @latest_press_ms = event.time_stamp
+}
+
+pub fn end_press(event: PointerEvent) { @latest_press_ms = @down_ms.swap_remove(event.id) }
+
+// When the press behind a click or a mousedown began, if that was heard. A key or a screen reader
+// clicks as its press begins, and its click has no count.
+pub fn began_ms(event: PointerEvent) -> F64? {
+  if event.click_count == 0 { event.time_stamp } else { @latest_press_ms }
 }

@@ -125,6 +125,7 @@ test "a win still shows, and the game goes on, when there's no room to save it" 
   play_round(tab, 2500ms, 2s)
   expect tab.texts(role(:alert)) == ["This result couldn't be saved on this device."]
   tab.click("Next market")
+  expect tab.is_visible("Market 2 of 8")
   pedal(tab, 1500ms)
   expect ledger(tab)[1] > 0
 }

@@ -33,13 +33,6 @@ fn win_with_enter(tab: BrowserTab) {
   wait_for_result(tab)
 }
 
-// Unlike `tab.click`, this doesn't wait for the button to be ready.
-fn click_now(tab: BrowserTab, target: Str) {
-  tab.point_at(target, 10.0, 10.0)
-  tab.pointer_down()
-  tab.pointer_up()
-}
-
 fn open_on_phone() -> BrowserTab {
   tab = test_tabs.open_blank_tab()
   tab.add_touch_screen()
@@ -87,10 +80,10 @@ test "each result in turn ignores a click at 0.8 seconds, and takes one at 1.2" 
   for is_hasty in [true, true, false] {
     burst_the_cloths(tab)
     wait(800ms)
-    if is_hasty { click_now(tab, "Try again") }
+    if is_hasty { tab.click("Try again") }
     wait(400ms)
     expect heading(tab) == ["Too much on the floor"]
-    click_now(tab, "Try again")
+    tab.click("Try again")
     expect ledger(tab) == [75_000, 0, 0, 75_000]
   }
 }
@@ -223,4 +216,73 @@ test "an early press doesn't count because a later one has begun beside it" {
     late.come_up(tab)
     tab.press("r")
   }
+}
+
+test "a key that's held through the wait does nothing, even with a modifier" {
+  set_time_limit(3m)
+  tab = open_small_game()
+  for modifier in ["shift", "ctrl", "alt", "meta"] {
+    tab.focus("Hold to pedal")
+    tab.key_down("enter")
+    wait(6s)
+    wait_for_result(tab)
+    for key in [modifier, "space"] { tab.key_down(key) }
+    wait(1s)
+    for key in ["space", "enter"] {
+      tab.key_repeat(key)
+      tab.key_up(key)
+    }
+
+    tab.key_up(modifier)
+    expect has_result(tab)
+    tab.press("r")
+  }
+}
+
+test "the buttons look unready for a second, and then nothing on the card moves" {
+  set_time_limit(2m)
+  tab = open_small_game()
+  win_with_enter(tab)
+  places = tab.bounding_boxes(css(".results, .results button"))
+  for (delay, unready_count) in [(0ms, 2), (999ms, 2), (1ms, 0)] {
+    wait(delay)
+    expect tab.count(css(".results button[aria-disabled=true]")) == unready_count
+    expect tab.bounding_boxes(css(".results, .results button")) == places
+  }
+}
+
+test "the second passes behind a dialog and in a hidden tab" {
+  set_time_limit(2m)
+  tab = open_small_game()
+  burst_the_cloths(tab)
+  tab.click("How to play")
+  wait(500ms)
+  tab.press("escape")
+  tab.hide()
+  wait(500ms)
+  tab.show()
+  tab.click("Try again")
+  expect ledger(tab) == [75_000, 0, 0, 75_000]
+}
+
+test "the buttons along the top, and those on every other card, work at once" {
+  set_time_limit(2m)
+  tab = open_small_game()
+  burst_the_cloths(tab)
+  tab.click("Mute")
+  expect tab.attribute("Mute", "aria-pressed") == "true"
+  for opener in ["Markets", "How to play"] {
+    tab.click(opener)
+    expect tab.count(role(:dialog)) == 1
+    tab.press("escape")
+  }
+
+  tab.click("Start over")
+  tab.click("Watch Gran do it")
+  tab.click("Pause")
+  expect heading(tab) == ["Paused"]
+  tab.press("enter")
+  expect becomes_true(22s, () => heading(tab) == ["“There. Easy.”"])
+  tab.press("enter")
+  expect heading(tab) == ["First Pressing"]
 }
