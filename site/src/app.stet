@@ -11,7 +11,10 @@ import ./readouts { Coach, Ledger, Progress }
 import ./rules/cloth
 import ./rules/market
 import ./rules/round
+import ./sound { Speaker, WebAudio }
 import ./stage { Stage }
+
+with Speaker = WebAudio {}
 
 // Only the frame loop moves a round, and nothing else strains a cloth but Gran's rehearsal, which
 // has a press of its own.

@@ -26,7 +26,7 @@ pub action wake() {
 }
 
 // A note slides from one pitch to another, in hertz, while it dies away.
-data Note {
+pub data Note {
   from: F64,
   to: F64,
   seconds: F64,
@@ -62,9 +62,21 @@ fn notes_of(cue: Cue) -> List<Note> {
 
 pub fn play(cue: Cue) {
   if @is_muted { return }
-  context = @audio else return
-  if context.state != :running { return }
-  for note in notes_of(cue) { play_note(context, note) }
+  for note in notes_of(cue) { Speaker.play(note) }
+}
+
+// Every note goes through this port, so that a test can listen.
+pub port Speaker {
+  play(note: Note)
+}
+
+pub data WebAudio {}
+
+pub WebAudio is Speaker {
+  fn play(self, note: Note) {
+    context = sound.audio else return
+    if context.state == :running { play_note(context, note) }
+  }
 }
 
 fn play_note(context: AudioContext, note: Note) {

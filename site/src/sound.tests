@@ -1,0 +1,66 @@
+import test_tabs { wait }
+import ./cues
+import ./helpers { open_small_game, pedal }
+import ./rules/market { Market }
+import ./rules/round { Round }
+import ./rules/season
+
+type FakeSpeaker {}
+
+FakeSpeaker is Speaker {
+  fn play(self, _note: Note) {}
+}
+
+with test_tabs, Speaker = FakeSpeaker {}
+
+fn heard() -> List<Note> { Speaker.play.calls.map(call => call.args.note) }
+
+test "a muted game plays no note, and M brings them back" {
+  set_time_limit(2m)
+  tab = open_small_game()
+  tab.click("Mute")
+  pedal(tab, 4300ms)
+  wait(2s)
+  expect tab.is_visible("Too much on the floor")
+  expect Speaker.play never called
+  tab.press("m")
+  tab.press("r")
+  pedal(tab, 2s)
+  expect Speaker.play called
+}
+
+test "the alarm sounds from when the cloths go red until they burst" {
+  set_time_limit(2m)
+  alarm = Note { from: 190.0, to: 300.0, seconds: 0.13, volume: 0.08, is_rough: true }
+  tab = open_small_game()
+  tab.key_down("space")
+
+  // They're red from 2.63 seconds to 4.12, and the alarm repeats every 0.16.
+  for (delay, count) in [(2600ms, 0), (200ms, 1), (1300ms, 9), (200ms, 9)] {
+    wait(delay)
+    expect heard().count(note => note == alarm) == count
+  }
+}
+
+// A plip's pitch is partly random.
+fn without_pitch(note: Note) -> Note { Note { ..note, from: 0.0, to: 0.0 } }
+
+test "through a win and a loss, each frame plays just the notes that its cues call for" {
+  set_time_limit(3m)
+  tab = open_small_game()
+  (on, off, last_cue) = each((220, 150, Cue.fanfare), (430, 200, Cue.bell))
+  var round = Round(Market(season.plans[0]), :player), called_for = List<Cue>()
+  while round.outcome() is none {
+    beat = round.ticks % (on + off)
+    if beat == 0 { tab.key_down("space") }
+    if beat == on { tab.key_up("space") }
+    wait(100ms)
+
+    before = cues.tally(round)
+    round.advance(100, beat < on)
+    called_for.append(cues.since(before, round))
+    expect heard().map(without_pitch) == called_for.flat_map(notes_of).map(without_pitch)
+  }
+
+  expect called_for.last() == last_cue
+}
