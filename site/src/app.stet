@@ -21,6 +21,10 @@ with Speaker = WebAudio {}
 claim never uses round.Round.advance except [stage.animate]
 claim never uses cloth.Cloth.bear except [round.Round.advance, market.Market.new]
 
+// Every note comes by way of `sound.play`, so none gets around Mute.
+claim never uses Speaker.play except [sound.play]
+claim never uses sound.play_note except [Speaker]
+
 type Sheet = markets | help
 
 var sheet: Sheet? = none

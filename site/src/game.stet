@@ -114,10 +114,23 @@ pub fn play_frame(elapsed_ms: Size) {
   claim Round.advance.calls.size <= 1
   claim before Round.advance(_, played_ms) { played_ms <= elapsed_ms }
 
+  // Each move of the round is listened to, and every sound that it calls for is played.
+  claim after Round.advance(_) returned _ { cues.since called }
+  claim after cues.since(_) returned called_for {
+    every cue in called_for { sound.play(cue) called }
+  }
+
   if @phase == :running {
     before = cues.tally(@round)
     @round.advance(elapsed_ms, @is_held)
-    for cue in cues.since(before, @round) { sound.play(cue) }
+    due = cues.since(before, @round)
+    for i, cue in due {
+      invariant after cues.since(_) returned _ {
+        every played in due[..i] { sound.play(played) called }
+      }
+
+      sound.play(cue)
+    }
   }
 
   @motion.follow(@round.press, @is_pedaling, F64(min(elapsed_ms, 100)) / 1000.0)

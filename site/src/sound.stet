@@ -61,6 +61,12 @@ fn notes_of(cue: Cue) -> List<Note> {
 }
 
 pub fn play(cue: Cue) {
+  // A muted game starts no sound. Otherwise no cue is silent, and none of its notes is left out.
+  claim if old @is_muted { Speaker.play never called } else { Speaker.play called }
+  claim after notes_of(_) returned notes {
+    every note in notes { Speaker.play(note) called }
+  }
+
   if @is_muted { return }
   for note in notes_of(cue) { Speaker.play(note) }
 }
