@@ -1,43 +1,74 @@
-// The whole press: a stack of layers under one load, and everywhere that their juice can go.
+// The whole press: a stack of layers under one load, the cart of fresh ones, and everywhere that
+// their juice can go.
 import ./bottles { Row, drops_per_bottle }
 import ./layer { Layer, Recipe, follows_the_rules }
-import ./level { Level, full }
+import ./level { Level, full, ticks_per_second }
+import ./pulp { ring_count }
 
 // How far the load moves in a tick.
 const tightening = 28
 const slackening = 70
 
+pub const ticks_to_change = 2 * ticks_per_second
+
+// A change that has been under way for `ticks`. The fresh layer already has its position in the
+// stack, and `spent` is the old one as it came out, whose drops already count as spilled.
+pub data Change { position: Size, spent: Layer, ticks: Size = 0 }
+
 pub type Press {
   // From the top of the stack to the bottom.
   pub readonly layers: List<Layer>,
+  // From the front of the cart to the back.
+  pub readonly cart: List<Recipe> = [],
+  // The position of the layer that's to be changed next.
+  pub readonly mark: Size? = none,
+  pub readonly change: Change? = none,
   pub readonly load: Level = 0,
   pub readonly row: Row,
   pub readonly spilled: Size = 0,
   pub readonly starting_drops: Int,
 }
-  // Every drop is in the pulp, in a bottle or on the floor.
-  claim @layers.sum(layer => layer.pulp.drops()) + @row.drops() + @spilled == @starting_drops
+  // Every drop is in the stack, in the cart, in a bottle or on the floor.
+  claim @layers.sum(layer => layer.pulp.drops()) + @cart.sum(fresh_drops) + @row.drops() + @spilled
+    == @starting_drops
+  // A mark can always be carried out.
+  claim if @mark is some(mark) {
+    mark < @layers.size and not @cart.is_empty() and @change?.position != mark
+  }
+  // There's no load during a change, and so the fresh cloth comes out of it with nothing against
+  // it.
+  claim if @change is some(change) {
+    @load == 0
+      and change.ticks < 200
+      and change.position < @layers.size
+      and @layers[change.position].cloth.ticks_over == 0
+  }
 
-pub fn Press.new(stack: [Recipe], bottle_count: Size) -> Press {
+pub fn Press.new(stack: [Recipe], bottle_count: Size, cart: [Recipe] = []) -> Press {
   claim result.row.drops() == 0 and result.spilled == 0
   claim every layer in result.layers { layer.cloth.ticks_over == 0 }
-  claim result.starting_drops == stack.sum(recipe => 5 * recipe.apple.juice)
+  claim result.starting_drops
+    == stack.sum(recipe => 5 * recipe.apple.juice) + cart.sum(recipe => 5 * recipe.apple.juice)
+  claim result.cart == cart and result.mark is none and result.change is none
 
   layers = stack.map(recipe => Layer(recipe))
-  Press { starting_drops: layers.sum(layer => layer.pulp.drops()), layers, row: Row(bottle_count) }
+  starting_drops = layers.sum(layer => layer.pulp.drops()) + cart.sum(fresh_drops)
+  Press { starting_drops, layers, cart, row: Row(bottle_count) }
 }
+
+fn fresh_drops(recipe: Recipe) -> Int { ring_count * recipe.apple.juice }
 
 pub fn Press.drops_in_pulp(self) -> Int {
   claim result + @row.drops() + @spilled == @starting_drops
 
-  @layers.sum(layer => layer.pulp.drops())
+  @layers.sum(layer => layer.pulp.drops()) + @cart.sum(fresh_drops)
 }
 
 pub fn Press.is_tearing(self) -> Bool { @layers.any(layer => layer.cloth.is_tearing()) }
 
 pub fn Press.burst_count(self) -> Size { @layers.count(layer => layer.cloth.is_burst()) }
 
-// Whether the bottles and the whole cloths hold enough for the order.
+// Whether the bottles, the whole cloths and the cart hold enough for the order.
 pub fn Press.is_order_in_reach(self) -> Bool {
   claim if @row.is_full() { result }
 
@@ -45,12 +76,39 @@ pub fn Press.is_order_in_reach(self) -> Bool {
   spec doomed = @layers.sum(layer => if layer.cloth.is_burst() { layer.pulp.drops() } else { 0 })
   claim result == (@starting_drops - @spilled - doomed >= @row.bottles.size * 10_000)
 
-  @row.drops() + @layers.sum(usable_drops) >= @row.bottles.size * drops_per_bottle
+  @row.drops() + @layers.sum(usable_drops) + @cart.sum(fresh_drops)
+    >= @row.bottles.size * drops_per_bottle
 }
 
 // What's in a burst layer can only end on the floor, however long it takes to get there.
 fn usable_drops(layer: Layer) -> Int {
   if layer.cloth.is_burst() { 0 } else { layer.pulp.drops() }
+}
+
+pub fn Press.is_changing(self, position: Size) -> Bool { @change?.position == position }
+
+pub fn Press.can_mark(self, position: Size) -> Bool {
+  position < @layers.size and not @cart.is_empty() and not @is_changing(position)
+}
+
+// Moves the mark to a layer, or clears it if it's there already.
+pub fn Press.toggle_mark(edit self, position: Size) {
+  if @can_mark(position) {
+    @mark = if @mark == position { none } else { position }
+  }
+}
+
+// Begins to change the marked layer if the press is ready for that, and returns whether it did.
+// Call it before each tick, so that a pedal that's held can't put the change off.
+pub fn Press.begin_change(edit self) -> Bool {
+  position = @mark else return false
+  if @load > 0 or @change is not none { return false }
+
+  spent = replace(edit @layers[position], Layer(@cart.remove(0)))
+  @spilled += spent.pulp.drops()
+  @mark = none
+  @change = Change { position, spent }
+  true
 }
 
 // Whether every cloth that was whole is still whole.
@@ -86,7 +144,13 @@ pub fn Press.tick(edit self, is_pedaling: Bool) {
   claim @row.bottles.size == old @row.bottles.size
   claim if not old @is_order_in_reach() { not @is_order_in_reach() }
 
-  @load = (@load + (if is_pedaling { tightening } else { -slackening })).clamp(0, full)
+  if edit @change is some(change) {
+    change.ticks += 1
+    if change.ticks == ticks_to_change { @change = none }
+  } else {
+    @load = (@load + (if is_pedaling { tightening } else { -slackening })).clamp(0, full)
+  }
+
   (strained, leaked) = squeeze_all(edit @layers, @load)
 
   // A cloth that's over its limit lets pulp through with the juice.

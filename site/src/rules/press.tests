@@ -69,3 +69,78 @@ test "exactly enough is within reach and a drop less isn't, whatever a burst lay
     expect press.is_order_in_reach() == is_in_reach
   }
 }
+
+const patched_crab = Recipe { apple: :crab, weave: :patched }
+const russet = Recipe { apple: :russet }
+
+fn press_with_cart() -> Press { Press(two_pippins, 8, cart: [patched_crab, russet]) }
+
+test "the cart's juice counts as pulp, and toward the order" {
+  press = press_with_cart()
+  expect press.starting_drops == 92_000 and press.drops_in_pulp() == 92_000
+  expect press.is_order_in_reach() and not Press(two_pippins, 8).is_order_in_reach()
+}
+
+test "there's one mark, which another layer moves and the same one clears" {
+  var press = press_with_cart()
+  for (position, mark) in [(0, some(0)), (1, some(1)), (2, some(1)), (1, none)] {
+    press.toggle_mark(position)
+    expect press.mark == mark
+  }
+
+  expect not press.begin_change()
+}
+
+test "a change waits for the load to go, spills the old layer and brings the cart's front one" {
+  var press = press_with_cart()
+  press.toggle_mark(1)
+  run(edit press, true, 200)
+  run(edit press, false, 79)
+  expect not press.begin_change() and press.mark == 1
+  press.tick(false)
+
+  left = press.layers[1].pulp.drops()
+  expect press.begin_change()
+  expect press.spilled == left and press.layers[1].pulp == Layer(patched_crab).pulp
+  expect press.layers[1].cloth.weave == :patched and press.layers[1].cloth.strain == 0
+  expect press.cart == [russet] and press.mark is none
+}
+
+test "the pedal does nothing for the two seconds of a change, and then takes hold at once" {
+  var press = press_with_cart()
+  press.toggle_mark(0)
+  expect press.begin_change()
+  run(edit press, true, 199)
+  expect press.is_changing(0)
+  press.tick(true)
+  expect press.load == 0 and press.change is none
+  press.tick(true)
+  expect press.load == 28
+}
+
+test "the layer that's being changed can't be marked, and nor can any once the cart is empty" {
+  var press = press_with_cart()
+  press.toggle_mark(0)
+  expect press.begin_change()
+  for position in [1, 0] { press.toggle_mark(position) }
+  expect press.mark == 1 and not press.begin_change()
+  run(edit press, true, 200)
+  expect press.begin_change()
+  press.toggle_mark(0)
+  expect press.mark is none and press.cart.is_empty()
+}
+
+test "a cloth that replaces a burst one has its own second and a half in the red" {
+  var press = press_with_cart()
+  while press.burst_count() < 2 { press.tick(true) }
+  press.toggle_mark(0)
+  while not press.begin_change() { press.tick(false) }
+
+  var red_ticks = 0
+  while not press.layers[0].cloth.is_burst() {
+    press.tick(true)
+    if press.layers[0].cloth.strain > 3700 { red_ticks += 1 }
+  }
+
+  expect red_ticks == 150
+}
