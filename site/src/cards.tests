@@ -12,7 +12,7 @@ fn stars(tab: BrowserTab) -> Int { tab.count(role(:img, "Star won")) }
 
 test "the order is shown until the first push" {
   tab = open_small_game()
-  expect heading(tab) == ["First Pressing"] and tab.is_visible("Market 1 of 8")
+  expect heading(tab) == ["First Pressing"] and tab.is_visible("Market 1 of 12")
   expect tab.is_visible("Fill 3 bottles with clear cider in 37 seconds.")
   pedal(tab, 200ms)
   expect heading(tab).is_empty()

@@ -17,9 +17,9 @@ test "a win is kept over a reload, and the player picks up at the next market" {
   time = tab.texts(css(".results li strong"))[2]
   expect tab.texts(role(:alert)) == []
   tab.reload()
-  expect tab.is_visible("Market 2 of 8")
+  expect tab.is_visible("Market 2 of 12")
   tab.click("Markets")
-  expect times(tab)[..2] == [time, "Not filled yet"] and tab.is_visible("3 of 24 stars")
+  expect times(tab)[..2] == [time, "Not filled yet"] and tab.is_visible("3 of 36 stars")
 }
 
 test "a win is kept even if the player starts over before another frame is drawn" {
@@ -35,7 +35,7 @@ test "a win is kept even if the player starts over before another frame is drawn
 
   tab.press("r")
   tab.click("Markets")
-  expect tab.is_visible("3 of 24 stars")
+  expect tab.is_visible("3 of 36 stars")
 }
 
 test "Gran's cider earns the player nothing" {
@@ -45,7 +45,7 @@ test "Gran's cider earns the player nothing" {
   wait(23s)
   expect tab.is_visible("Now you try.")
   tab.click("Markets")
-  expect tab.is_visible("0 of 24 stars")
+  expect tab.is_visible("0 of 36 stars")
 }
 
 test "each market shows its own stars and time" {
@@ -56,14 +56,14 @@ test "each market shows its own stars and time" {
   tab.click("Markets")
   expect times(tab).filter(time => time != "Not filled yet") == ["31.05 s", "47.00 s"]
   expect tab.count(css("li:nth-child(2) .won")) == 2 and tab.count(css("li:nth-child(8) .won")) == 3
-  expect tab.is_visible("5 of 24 stars")
+  expect tab.is_visible("5 of 36 stars")
 }
 
 test "a damaged record doesn't stop the game" {
   tab = open_small_game()
   tab.store(:local, "records", `{"best":{"First Pressing":{"stars":9,"ticks":-1}}}`)
   tab.reload()
-  expect tab.is_visible("Market 1 of 8")
+  expect tab.is_visible("Market 1 of 12")
 }
 
 test "picking a market in the middle of a round sets up its stack" {
@@ -125,7 +125,7 @@ test "a win still shows, and the game goes on, when there's no room to save it" 
   play_round(tab, 2500ms, 2s)
   expect tab.texts(role(:alert)) == ["This result couldn't be saved on this device."]
   tab.click("Next market")
-  expect tab.is_visible("Market 2 of 8")
+  expect tab.is_visible("Market 2 of 12")
   pedal(tab, 1500ms)
   expect ledger(tab)[1] > 0
 }
@@ -137,7 +137,7 @@ test "a win doesn't erase what another tab saved during the round" {
   tab.store(:local, "records", `{"best":{"Russet Fair":{"stars":2,"ticks":3105}}}`, is_heard: false)
   play_round(tab, 2500ms, 2s)
   tab.click("Markets")
-  expect tab.is_visible("5 of 24 stars")
+  expect tab.is_visible("5 of 36 stars")
 }
 
 test "letting go of Space after opening the list doesn't throw the round away" {

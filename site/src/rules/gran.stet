@@ -10,6 +10,9 @@ const loose = percent(full, 4)
 // She also stops when a cloth is at this percentage of its limit.
 const worrying_strain = 85
 
+// She gives up on a layer that has less than this share of its juice left.
+const spent = percent(full, 50)
+
 // What the stack is telling whoever looks at it.
 pub type Reading = near_limit | sealed | recovering | open
 
@@ -23,11 +26,28 @@ pub fn read_stack(press: Press) -> Reading {
   if seal >= tight { :sealed } else if seal > loose { :recovering } else { :open }
 }
 
-// Whether Gran pedals in the next tick.
+// Whether Gran wants to pedal in the next tick.
 pub fn pedals(press: Press, was_pedaling: Bool) -> Bool {
   match read_stack(press) {
     :near_limit | :sealed => false
     :recovering => was_pedaling
     :open => was_pedaling or press.load == 0
   }
+}
+
+// Returns whether Gran pedals in the next tick. Each time that she stops, she may mark a layer.
+pub fn ride(edit press: Press, was_pedaling: Bool) -> Bool {
+  is_pedaling = press.change is none and pedals(press, was_pedaling)
+  if was_pedaling and not is_pedaling and layer_to_give_up(press) is some(position) {
+    press.toggle_mark(position)
+  }
+
+  is_pedaling
+}
+
+// The driest layer if it's spent, or the upper one of two that tie.
+fn layer_to_give_up(press: Press) -> Size? {
+  least = try press.layers.map(layer => layer.pulp.wetness()).min()
+  if least >= spent { return none }
+  press.layers.find_where(layer => layer.pulp.wetness() == least)
 }

@@ -1,16 +1,24 @@
 // Notes on how a pressing went, for the chart that's shown afterward.
-import ./press { Press }
+import ./press { Change, Press }
 
 pub const ticks_per_entry = 10
 
 pub data Entry { tick: Size, bottled: Int, is_pedaling: Bool }
 
-pub data Logbook { entries: List<Entry> = [] }
+// `tick` is when the change began.
+pub data ChangeEntry { tick: Size, position: Size, was_burst: Bool }
+
+pub data Logbook { entries: List<Entry> = [], changes: List<ChangeEntry> = [] }
 
 pub fn Logbook.note(edit self, tick: Size, press: Press, is_pedaling: Bool) {
   if tick % ticks_per_entry == 0 {
     @entries.push(Entry { tick, bottled: press.row.drops(), is_pedaling })
   }
+}
+
+pub fn Logbook.note_change(edit self, tick: Size, change: Change) {
+  was_burst = change.spent.cloth.is_burst()
+  @changes.push(ChangeEntry { tick, position: change.position, was_burst })
 }
 
 // The drops that had been bottled by each tick, from the start to a finish.

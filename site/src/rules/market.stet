@@ -9,7 +9,14 @@ pub const most_bottles = 8
 
 // What a market is made from. `seconds` is roughly how long it should take, and the player gets
 // `allowance` percent of the time that Gran needs.
-pub data Plan { name: Text, advice: Text, stack: List<Recipe>, seconds: Size, allowance: Size }
+pub data Plan {
+  name: Text,
+  advice: Text,
+  stack: List<Recipe>,
+  cart: List<Recipe> = [],
+  seconds: Size,
+  allowance: Size,
+}
 
 pub data Market {
   plan: Plan,
@@ -20,12 +27,13 @@ pub data Market {
 }
 
 // Has Gran rehearse the plan, and orders as many bottles as she fills. So the order is never more
-// than the stack can give.
+// than the stack and the cart can give.
 pub fn Market.new(plan: Plan) -> Market {
-  var press = Press(plan.stack, most_bottles), is_pedaling = false
+  var press = Press(plan.stack, most_bottles, cart: plan.cart), is_pedaling = false
   var bottle_count: Size = 0, gran_ticks: Size = 0, gran_log = Logbook {}
   for tick in 1..=plan.seconds * ticks_per_second {
-    is_pedaling = gran.pedals(press, is_pedaling)
+    _ = press.begin_change()
+    is_pedaling = gran.ride(edit press, is_pedaling)
     press.tick(is_pedaling)
     gran_log.note(tick, press, is_pedaling)
     if press.row.full_count() > bottle_count {

@@ -25,7 +25,7 @@ test "a player picks up at the first market without a star, or at the last" {
 
   expect records.place_in(season.plans) == 2
   for plan in season.plans { records.add(plan.name, Best { stars: 1, ticks: 1 }) }
-  expect records.place_in(season.plans) == 7
+  expect records.place_in(season.plans) == 11
 }
 
 test "no two markets share a name, since that's what a record is kept under" {

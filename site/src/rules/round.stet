@@ -39,7 +39,7 @@ pub type Round {
   claim @lost_at is none or not @press.row.is_full()
 
 pub fn Round.new(market: Market, rider: Rider) -> Round {
-  press = Press(market.plan.stack, market.bottle_count)
+  press = Press(market.plan.stack, market.bottle_count, cart: market.plan.cart)
   Round { market, rider, lost_at: if press.is_order_in_reach() { none } else { 0 }, press }
 }
 
@@ -82,6 +82,15 @@ pub fn Round.stars(self) -> Stars {
   if not @press.row.is_full() { return 0 }
   if @press.row.bottles.any(bottle => not bottle.is_clear()) { return 1 }
   if @ticks < @market.gran_ticks { 3 } else { 2 }
+}
+
+// Whether the player could mark a layer now.
+pub fn Round.can_mark(self, position: Size) -> Bool {
+  @rider == :player and @outcome() is none and @press.can_mark(position)
+}
+
+pub fn Round.toggle_mark(edit self, position: Size) {
+  if @can_mark(position) { @press.toggle_mark(position) }
 }
 
 // The real time that the round has been given so far.
@@ -128,7 +137,18 @@ pub fn Round.advance(edit self, elapsed_ms: Size, is_button_held: Bool) {
     }
 
     if @outcome() is not none { return }
+    @begin_change()
     @tick(is_button_held)
+  }
+}
+
+// A change begins between two ticks, and takes no time to throw out the old layer.
+fn Round.begin_change(edit self) {
+  require @outcome() is none
+
+  if @press.begin_change() and @press.change is some(change) {
+    if @lost_at is none and not @press.is_order_in_reach() { @lost_at = @ticks }
+    @log.note_change(@ticks, change)
   }
 }
 
@@ -139,8 +159,8 @@ fn Round.tick(edit self, is_button_held: Bool) {
   claim if old @press.is_order_in_reach() and not @press.is_order_in_reach() { @lost_at == @ticks }
 
   @is_pedaling = match @rider {
-    :player => is_button_held
-    :gran => gran.pedals(@press, @is_pedaling)
+    :player => is_button_held and @press.change is none
+    :gran => gran.ride(edit @press, @is_pedaling)
   }
 
   was_in_reach = @press.is_order_in_reach()

@@ -161,3 +161,63 @@ test "an order for every last drop is within reach, and one for more is lost fro
     expect round.ticks == ticks and round.outcome() == outcome
   }
 }
+
+// Plays a market up to a tick, or to its end. `marks` has the tick and the number of each press.
+fn marked_at(name: Str, until: Int, marks: [(Int, Int)], is_held: fn(Int) -> Bool) -> Round {
+  plan = season.plans.first_where(plan => plan.name == name) else panic("there's no such market")
+  var round = Round(Market(plan), :player)
+  while round.outcome() is none and round.ticks < until {
+    for (tick, number) in marks {
+      if tick == round.ticks { round.toggle_mark(number - 1) }
+    }
+
+    round.advance(tick_ms, is_held(round.ticks))
+  }
+
+  round
+}
+
+fn change_ticks(round: Round) -> List<Int> { round.log.changes.map(change => Int(change.tick)) }
+
+test "a change begins when the load has gone, and a push in it takes hold at its end" {
+  for (until, load, drops) in [
+    (400, 0, [140_334, 12_888, 21_778]), (480, 0, [140_334, 12_888, 21_778]),
+    (481, 28, [140_334, 12_888, 21_778]), (800, 0, [130_851, 22_371, 21_778]),
+  ] {
+    round = marked_at("Second Helpings", until, [(100, 2)], tick => tick < 200 or 350 <= tick < 680)
+    expect change_ticks(round) == [280] and round.press.load == load and figures(round) == drops
+  }
+}
+
+test "a second change follows straight on from the first, though the pedal is held" {
+  for (until, load) in [(600, 0), (610, 0), (611, 28)] {
+    round = marked_at("First Frost", until, [(100, 3), (300, 1)], tick => not (150 <= tick < 300))
+    expect change_ticks(round) == [210, 410] and round.press.load == load
+    expect figures(round) == [128_166, 8716, 46_118]
+  }
+}
+
+test "throwing out too much loses the round two seconds after that change begins" {
+  round = marked_at("Second Helpings", 9000, [(100, 1), (900, 1)], tick => tick < 430)
+  expect change_ticks(round) == [573, 900]
+  expect round.ticks == 1100 and round.outcome() == :spilled_too_much
+}
+
+test "one rhythm is too slow at Second Helpings, and wins three stars with three changes" {
+  unchanged = marked_at("Second Helpings", 9000, [], tick => tick % 370 < 220)
+  expect unchanged.outcome() == :too_late and unchanged.ticks == 8200
+  expect unchanged.press.row.drops() == 68_116
+
+  marks = [(1900, 1), (2300, 2), (2700, 3), (3000, 4)]
+  round = marked_at("Second Helpings", 9000, marks, tick => tick % 370 < 220)
+  expect change_ticks(round) == [2158, 2358, 2898] and round.press.mark is none
+  expect round.ticks == 5398 and round.stars() == 3 and figures(round) == [51_900, 80_000, 43_100]
+}
+
+test "nobody can mark a layer for Gran, or once the round is over" {
+  var grans = Round(Market(season.plans[8]), :gran)
+  var over = marked_at("Second Helpings", 9000, [], _ => false)
+  grans.toggle_mark(0)
+  over.toggle_mark(0)
+  expect grans.press.mark is none and over.press.mark is none
+}

@@ -70,6 +70,38 @@ pub const plans: List<Plan> = [
     seconds: 52,
     allowance: 115,
   },
+  Plan {
+    name: "Second Helpings",
+    advice: "The cart has fresh layers. Mark a tired one by its button or number, and rest to change it. Its juice is spilled.",
+    stack: [pippin, pippin, pippin, pippin],
+    cart: [pippin, pippin, pippin],
+    seconds: 60,
+    allowance: 140,
+  },
+  Plan {
+    name: "Barrow Fair",
+    advice: "That patched Windfall holds the others back. Take what it has, and be rid of it.",
+    stack: [russet, crab, patched(windfall), russet],
+    cart: [russet, crab, russet],
+    seconds: 70,
+    allowance: 120,
+  },
+  Plan {
+    name: "First Frost",
+    advice: "Every change brings another apple, and another rhythm. Look at what's coming.",
+    stack: [pippin, crab, patched(mcintosh), bramley],
+    cart: [windfall, russet, bramley],
+    seconds: 60,
+    allowance: 120,
+  },
+  Plan {
+    name: "Wassail",
+    advice: "The first on the cart is a fat Bramley in a patched cloth. Choose your moment for it.",
+    stack: [crab, windfall, russet, mcintosh],
+    cart: [patched(bramley), mcintosh, russet, pippin],
+    seconds: 62,
+    allowance: 115,
+  },
 ]
 
 // A mix that nobody has pressed before. The same seed always gives the same one.

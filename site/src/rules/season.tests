@@ -1,10 +1,10 @@
-import ./gran
 import ./market { Market }
 import ./press { Press }
+import ./round { Round }
 
 // Runs the press until the market opens or the row is full. `pedals` is also told the tick.
 fn play(order: Market, pedals: fn(Press, Int) -> Bool) -> Press {
-  var press = Press(order.plan.stack, order.bottle_count)
+  var press = Press(order.plan.stack, order.bottle_count, cart: order.plan.cart)
   for tick in 0..order.opening_tick {
     if press.row.is_full() { break }
     press.tick(pedals(press, tick))
@@ -13,16 +13,17 @@ fn play(order: Market, pedals: fn(Press, Int) -> Bool) -> Press {
   press
 }
 
-fn expect_gran_fills(plan: Plan) {
-  order = Market(plan)
-  var is_pedaling = false
-  press = play(order, (now, _) => {
-    is_pedaling = gran.pedals(now, is_pedaling)
-    is_pedaling
-  })
+fn ridden_by_gran(plan: Plan) -> Round {
+  var round = Round(Market(plan), :gran)
+  while round.outcome() is none { round.advance(100, false) }
+  round
+}
 
-  expect order.bottle_count >= 3
-  expect press.row.clear_count() == order.bottle_count and press.burst_count() == 0
+fn expect_gran_fills(plan: Plan) {
+  round = ridden_by_gran(plan)
+  expect round.market.bottle_count >= 3 and round.ticks == round.market.gran_ticks
+  expect round.press.row.clear_count() == round.market.bottle_count
+  expect round.press.burst_count() == 0 and not round.log.changes.any(change => change.was_burst)
 }
 
 test "Gran fills every order of the season with clear cider" {
@@ -77,7 +78,7 @@ test "surprise mixes differ, and a seed repeats its own" {
   expect surprise(1) == surprise(1) and surprise(1).stack != surprise(2).stack
 }
 
-test "there's a rhythm that beats Gran with clear cider at every market of the season" {
+test "there's a rhythm that beats Gran with clear cider at every market that has no cart" {
   rhythms = [
     (250, 200), (300, 200), (225, 200), (150, 75), (250, 225), (225, 300), (250, 200), (250, 225),
   ]
@@ -88,7 +89,49 @@ test "there's a rhythm that beats Gran with clear cider at every market of the s
       == order.bottle_count
   }
 
-  expect rhythms.size == plans.size
+  expect rhythms.size == plans.count(plan => plan.cart.is_empty())
+}
+
+// This rider goes nearer to the pegs than Gran, rests less, and gives up on a layer sooner.
+test "Gran can be beaten with clear cider at every market that has a cart" {
+  for plan in plans.filter(plan => not plan.cart.is_empty()) {
+    var round = Round(Market(plan), :player), is_held = true
+    while round.outcome() is none {
+      layers = copy round.press.layers
+      seal = layers.sum(layer => layer.pulp.seal()) / 4
+      is_taut = layers.any(layer => layer.cloth.strain * 100 >= layer.cloth.weave.limit * 95)
+      if is_held and (seal >= 4500 or is_taut) {
+        is_held = false
+        driest = [0, 1, 2, 3].min_by(i => layers[i].pulp.wetness()) else panic("there are four")
+        if layers[driest].pulp.wetness() < 6500 { round.toggle_mark(driest) }
+      } else if round.press.load == 0 and seal <= 800 {
+        is_held = true
+      }
+
+      round.advance(100, is_held)
+    }
+
+    expect round.stars() == 3
+  }
+}
+
+test "only the last four of the twelve markets have a cart, and each orders eight bottles" {
+  expect plans.map(plan => plan.cart.size) == [0, 0, 0, 0, 0, 0, 0, 0, 3, 3, 3, 4]
+  expect surprise(1).cart.is_empty()
+  rounds = plans[8..].map(plan => Round(Market(plan), :player))
+  expect rounds.all(round => round.market.bottle_count == 8)
+  expect rounds.map(round => round.press.starting_drops) == [175_000, 158_000, 183_000, 201_000]
+  expect rounds.map(round => round.market.gran_ticks) == [5839, 6860, 5859, 6063]
+  expect rounds.map(round => round.seconds_left()) == [82, 83, 71, 70]
+}
+
+test "at Barrow Fair Gran changes layers 3, 1 and 4" {
+  expect ridden_by_gran(plans[9]).log.changes.map(change => (change.position + 1, change.tick))
+    == [(3, 3574), (1, 4189), (4, 4821)]
+}
+
+test "of layers that are equally spent, Gran changes the upper one" {
+  expect ridden_by_gran(plans[8]).log.changes.map(change => change.position + 1) == [1, 2, 3]
 }
 
 // Of all the surprise mixes, this is the one at which a search took longest to beat her.

@@ -23,7 +23,7 @@ test "each layer bulges by its own strain" {
 
 // The beam's underside is at -502, the posts are 202 from the middle, and a tag is 20 high.
 test "every layer of every mix stays inside the frame, with room for its tag" (seed: u32) {
-  for plan in [season.plans[seed % 8], season.surprise(seed)] {
+  for plan in [season.plans[seed % 12], season.surprise(seed)] {
     var press = Press(plan.stack, 8)
     for tick in 0..700 {
       press.tick(true)
