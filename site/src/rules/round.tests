@@ -1,5 +1,5 @@
 import random
-import ./layer { Recipe }
+import ./layer { Layer, Recipe }
 import ./market { Plan }
 import ./season
 
@@ -128,8 +128,13 @@ fn expected_end(market: Market, is_held: fn(Int) -> Bool) -> (Int, Outcome) {
   }
 }
 
-fn market_of(stack: [Recipe], bottle_count: Size, opening_tick: Size) -> Market {
-  plan = Plan { name: "Test", advice: "", stack, seconds: 0, allowance: 0 }
+fn market_of(
+  stack: [Recipe],
+  bottle_count: Size,
+  opening_tick: Size,
+  cart: [Recipe] = [],
+) -> Market {
+  plan = Plan { name: "Test", advice: "", stack, cart, seconds: 0, allowance: 0 }
   Market { plan, bottle_count, gran_ticks: 0, gran_log: Logbook {}, opening_tick }
 }
 
@@ -220,4 +225,100 @@ test "nobody can mark a layer for Gran, or once the round is over" {
   grans.toggle_mark(0)
   over.toggle_mark(0)
   expect grans.press.mark is none and over.press.mark is none
+}
+
+// A slow model of a round with a cart, from the ticket's words. It shares only Layer with the game.
+type Model {
+  layers: List<Layer>,
+  cart: List<Layer>,
+  order: Int,
+  ends_at: Int,
+  now: Int = 0,
+  load: Int = 0,
+  bottled: Int = 0,
+  spilled: Int = 0,
+  mark: Int? = none,
+  last_changed: Int = 0,
+  change_ends_at: Int = 0,
+}
+
+fn Model.press_key(edit self, position: Int) {
+  if @cart.is_empty() or position >= @layers.size { return }
+  if @now < @change_ends_at and position == @last_changed { return }
+  @mark = if @mark == position { none } else { position }
+}
+
+fn Model.is_lost(self) -> Bool {
+  whole = (@layers + @cart).filter(layer => not layer.cloth.is_burst())
+  @bottled + whole.sum(layer => layer.pulp.drops()) < @order
+}
+
+fn Model.tick(edit self, is_held: Bool) {
+  if @mark is some(position) and @load == 0 and @now >= @change_ends_at {
+    @spilled += @layers[position].pulp.drops()
+    @layers[position] = @cart.remove(0)
+    @last_changed = position
+    @change_ends_at = @now + 200
+    @mark = none
+  }
+
+  if @is_lost() { @ends_at = min(@ends_at, @now + 200) }
+  @load = if is_held and @now >= @change_ends_at {
+    min(@load + 28, 10_000)
+  } else {
+    max(@load - 70, 0)
+  }
+
+  for edit layer in @layers {
+    escaped = layer.squeeze(@load)
+    kept = if layer.cloth.is_burst() { 0 } else { min(escaped, @order - @bottled) }
+    @bottled += kept
+    @spilled += escaped - kept
+  }
+
+  @now += 1
+  if @is_lost() { @ends_at = min(@ends_at, @now + 200) }
+  if @bottled == @order { @ends_at = @now }
+}
+
+test "a round with a cart agrees with the model in every frame, whatever is marked and when" (
+  seed: u32,
+) {
+  set_time_limit(2m)
+  var rng = random.new(seed)
+  (stack, cart) =
+    (season.surprise(seed).stack, season.surprise(Int(seed) + 1).stack[..rng.below(5)])
+  market = market_of(stack, 1 + rng.below(16), 1 + rng.below(2500), cart: cart)
+  (on, off, rarity) = (50 + rng.below(450), rng.below(500), 1 + rng.below(60))
+
+  var round = Round(market, :player)
+  var model = Model {
+    layers: stack.map(recipe => Layer(recipe)),
+    cart: cart.map(recipe => Layer(recipe)),
+    order: market.bottle_count * 10_000,
+    ends_at: market.opening_tick,
+  }
+
+  while round.outcome() is none {
+    if rng.below(rarity) == 0 {
+      position = rng.below(6)
+      round.toggle_mark(position)
+      model.press_key(position)
+    }
+
+    (frame, is_held) = (rng.below(11), round.ticks % (on + off) < on)
+    round.advance(frame * tick_ms, is_held)
+    for _ in 0..frame {
+      if model.now < model.ends_at { model.tick(is_held) }
+    }
+
+    in_pulp = (model.layers + model.cart).sum(layer => layer.pulp.drops())
+    expect figures(round) == [in_pulp, model.bottled, model.spilled]
+    expect round.press.layers.map(layer => (layer.pulp, layer.cloth.weave, layer.cloth.ticks_over))
+      == model.layers.map(layer => (layer.pulp, layer.cloth.weave, layer.cloth.ticks_over))
+    expect round.press.load == model.load and round.press.mark == model.mark
+    expect (round.outcome() is none) == (model.now < model.ends_at)
+  }
+
+  expect round.ticks == model.ends_at and (round.outcome() == :spilled_too_much) == model.is_lost()
 }
