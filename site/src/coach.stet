@@ -9,6 +9,16 @@ pub fn remark(press: Press, is_pedaling: Bool) -> Text {
   }
 
   if not press.is_order_in_reach() { return "Too little is left to fill the row." }
+  if press.change is some(change) {
+    changing = "Changing layer {change.position + 1}"
+    if press.mark is some(mark) { return "{changing}. Layer {mark + 1} is marked to go next." }
+    return "{changing} for a fresh {names.apple(press.layers[change.position].pulp.apple)}."
+  }
+
+  if press.mark is some(mark) {
+    return "Layer {mark + 1} is marked. Rest, and it will be changed."
+  }
+
   on_reading(gran.read_stack(press), is_pedaling)
 }
 

@@ -37,3 +37,16 @@ test "a burst that leaves the order within reach gets the usual advice" {
   expect remarks_on(weak_and_strong, 1000, bottle_count: 2)[2..4]
     == ["Let go! The McIntosh cloth is over its limit.", "Squeezing. Watch the bulge."]
 }
+
+test "the coach tells of a mark and a change, but a red cloth comes first" {
+  stack = List.filled(2, Recipe { apple: :pippin })
+  var press = Press(stack, 2, cart: [Recipe { apple: :russet }, Recipe { apple: :crab }])
+  press.toggle_mark(1)
+  expect remark(press, true) == "Layer 2 is marked. Rest, and it will be changed."
+  while not press.is_tearing() { press.tick(true) }
+  expect remark(press, true) == "Let go! The Pippin cloth is over its limit."
+  while not press.begin_change() { press.tick(false) }
+  expect remark(press, false) == "Changing layer 2 for a fresh Russet."
+  press.toggle_mark(0)
+  expect remark(press, false) == "Changing layer 2. Layer 1 is marked to go next."
+}

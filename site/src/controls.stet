@@ -1,15 +1,19 @@
-// The buttons along the top, and the keys that do the same things.
+// The buttons along the top, and the keys for those and for the layers' buttons.
 import icons { Icon }
 import widgets/shortcuts { Command }
 import ./game
 import ./sound
 
-pub type Action = pause | start_over | mute
+pub type Action = pause | start_over | mute | mark(position: Size)
 
 pub const commands: List<Command<Action>> = [
   Command { id: Action.pause, label: "Pause, or carry on", keys: "p" },
   Command { id: Action.start_over, label: "Start over", keys: "r" },
   Command { id: Action.mute, label: "Mute", keys: "m" },
+  Command { id: Action.mark(0), label: "Mark the top layer", keys: "1" },
+  Command { id: Action.mark(1), label: "Mark the second layer", keys: "2" },
+  Command { id: Action.mark(2), label: "Mark the third layer", keys: "3" },
+  Command { id: Action.mark(3), label: "Mark the bottom layer", keys: "4" },
 ]
 
 pub fn run(chosen: Action) {
@@ -17,6 +21,7 @@ pub fn run(chosen: Action) {
     :pause => game.toggle_pause()
     :start_over => game.start_over()
     :mute => sound.toggle()
+    :mark(position) => game.toggle_mark(position)
   }
 }
 

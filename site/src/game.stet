@@ -109,6 +109,12 @@ pub fn release(hand: Hand) {
   if @hands.swap_remove(hand) { sound.wake() }
 }
 
+pub fn can_mark(position: Size) -> Bool { @is_player_riding and @round.can_mark(position) }
+
+pub fn toggle_mark(position: Size) {
+  if can_mark(position) { @round.toggle_mark(position) }
+}
+
 pub fn play_frame(elapsed_ms: Size) {
   // A late frame is never made up for, and the round is told no more time than has passed.
   claim Round.advance.calls.size <= 1

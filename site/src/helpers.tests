@@ -18,6 +18,11 @@ pub fn open_small_game() -> BrowserTab {
   tab
 }
 
+pub fn pick(tab: BrowserTab, name: Str) {
+  tab.click("Markets")
+  tab.click(css(".tile strong", text: name))
+}
+
 pub fn pedal(tab: BrowserTab, time: Duration) {
   tab.key_down("space")
   wait(time)

@@ -1,14 +1,9 @@
 import test_tabs { BrowserTab, css, role, wait }
-import ./helpers { ledger, open_small_game, pedal, play_round, progress }
+import ./helpers { ledger, open_small_game, pedal, pick, play_round, progress }
 
 with test_tabs
 
 fn times(tab: BrowserTab) -> List<Text> { tab.texts(css(".tile small")) }
-
-fn pick(tab: BrowserTab, name: Str) {
-  tab.click("Markets")
-  tab.click(css(".tile strong", text: name))
-}
 
 test "a win is kept over a reload, and the player picks up at the next market" {
   set_time_limit(2m)
@@ -150,4 +145,33 @@ test "letting go of Space after opening the list doesn't throw the round away" {
   tab.key_up("space")
   expect ledger(tab) == stopped and stopped[1] > 0
   expect tab.is_visible("The season")
+}
+
+test "Next market leads from Harvest Home to Second Helpings" {
+  set_time_limit(3m)
+  tab = open_small_game()
+  pick(tab, "Harvest Home")
+  play_round(tab, 2500ms, 2300ms)
+  wait(1s)
+  tab.click("Next market")
+  expect tab.is_visible("Market 9 of 12") and tab.is_visible("Second Helpings")
+  expect tab.is_visible("Fill 8 bottles with clear cider in 82 seconds.")
+  tab.click("Markets")
+  expect tab.texts(css(".tile strong"))[7..]
+    == ["Harvest Home", "Second Helpings", "Barrow Fair", "First Frost", "Wassail"]
+}
+
+test "a surprise mix comes after Wassail" {
+  set_time_limit(3m)
+  tab = open_small_game()
+  pick(tab, "Wassail")
+  for stroke in 0..12 {
+    pedal(tab, 2300ms)
+    if 3 <= stroke < 7 { tab.press(["2", "3", "4", "1"][stroke - 3]) }
+    wait(2200ms)
+  }
+
+  expect tab.is_visible("The row is full!") and not tab.is_visible("Next market")
+  tab.click("Surprise mix")
+  expect tab.is_visible("Out of season")
 }

@@ -1,0 +1,152 @@
+// Changing a layer, as the player does it.
+import test_tabs { BrowserTab, css, role, wait }
+import ./helpers { ledger, open_small_game, pedal, pick, progress }
+
+with test_tabs
+
+fn open_at(market: Str) -> BrowserTab {
+  tab = open_small_game()
+  pick(tab, market)
+  tab
+}
+
+// The drops in the pulp, bottled and spilled.
+fn drops(tab: BrowserTab) -> List<Int> { ledger(tab)[..3] }
+
+fn coach_says(tab: BrowserTab) -> Text { tab.texts(css(".coach")).join("") }
+
+fn press_after(tab: BrowserTab, delay: Duration, key: Str) {
+  wait(delay)
+  tab.press(key)
+}
+
+test "a marked layer is changed once the load has gone, and the pedal waits for that" {
+  set_time_limit(2m)
+  tab = open_at("Second Helpings")
+  tab.key_down("space")
+  press_after(tab, 1s, "2")
+  wait(1s)
+  expect coach_says(tab) == "Layer 2 is marked. Rest, and it will be changed."
+  tab.key_up("space")
+  wait(1500ms)
+  tab.key_down("space")
+  wait(500ms)
+  expect drops(tab) == [140_334, 12_888, 21_778]
+  expect coach_says(tab) == "Changing layer 2 for a fresh Pippin."
+  wait(2800ms)
+  tab.key_up("space")
+  wait(1200ms)
+  expect drops(tab) == [130_851, 22_371, 21_778]
+}
+
+test "a key before the first push marks nothing, and nor does a mark that's moved and cleared" {
+  set_time_limit(2m)
+  tab = open_at("Second Helpings")
+  tab.press("1")
+  wait(1500ms)
+  expect progress(tab) == ["0 of 8", "82 s"] and tab.is_visible("Watch Gran do it")
+  tab.key_down("space")
+  for key in ["1", "3", "3"] { press_after(tab, 500ms, key) }
+  wait(500ms)
+  tab.key_up("space")
+  wait(3s)
+  expect drops(tab) == [162_112, 12_888, 0]
+}
+
+test "at a market with no cart, the number keys do nothing" {
+  set_time_limit(2m)
+  tab = open_small_game()
+  pedal(tab, 1s)
+  wait(1s)
+  for key in ["1", "2", "3", "4"] {
+    before = tab.screen()
+    tab.press(key)
+    expect tab.screen() == before
+    wait(100ms)
+  }
+
+  expect drops(tab)[2] == 0
+}
+
+test "two changes follow each other under a held pedal, a pause holds them, and R undoes them" {
+  set_time_limit(2m)
+  tab = open_at("First Frost")
+  tab.key_down("space")
+  press_after(tab, 1s, "3")
+  wait(500ms)
+  tab.key_up("space")
+  press_after(tab, 1500ms, "1")
+  tab.key_down("space")
+  wait(2s)
+  if each(false, true) {
+    tab.press("p")
+    tab.key_up("space")
+    wait(10s)
+    tab.key_down("space")
+  }
+
+  wait(1s)
+  expect drops(tab) == [128_166, 8716, 46_118] and progress(tab)[1] == "65 s"
+  expect coach_says(tab) == "Changing layer 1 for a fresh Russet."
+  wait(100ms)
+  expect coach_says(tab) == "The pulp has opened up. Pedal!"
+  wait(100ms)
+  expect coach_says(tab) == "Squeezing. Watch the bulge."
+  tab.press("r")
+  expect drops(tab) == [183_000, 0, 0]
+}
+
+test "a pause keeps the mark, and no key moves it until the ride goes on" {
+  set_time_limit(2m)
+  tab = open_at("Second Helpings")
+  pedal(tab, 1s)
+  for key in ["4", "p", "4", "2"] { tab.press(key) }
+  wait(1s)
+  expect tab.is_visible("Carry on") and drops(tab)[2] == 0
+  tab.press("p")
+  wait(500ms)
+  expect coach_says(tab) == "Changing layer 4 for a fresh Pippin."
+}
+
+test "the cart saves a round whose cloths all burst, until a full layer is thrown out" {
+  set_time_limit(2m)
+  tab = open_at("Second Helpings")
+  tab.key_down("space")
+  press_after(tab, 1s, "1")
+  wait(3300ms)
+  tab.key_up("space")
+  wait(3700ms)
+  expect drops(tab) == [128_895, 15_884, 30_221]
+  press_after(tab, 1s, "1")
+  wait(1900ms)
+  expect coach_says(tab) == "Too little is left to fill the row."
+  wait(100ms)
+  expect tab.is_visible("Too much on the floor")
+}
+
+test "three changes win three stars at Second Helpings, which are kept over a reload" {
+  set_time_limit(3m)
+  tab = open_at("Second Helpings")
+
+  // A stroke begins every 3.7 seconds, so the keys come at 19, 23, 27 and 30.
+  presses = [(5, 500ms, "1"), (6, 800ms, "2"), (7, 1100ms, "3"), (8, 400ms, "4")]
+  for stroke in 0..15 {
+    tab.key_down("space")
+    if presses.first_where(press => press.0 == stroke) is some((_, delay, key)) {
+      press_after(tab, delay, key)
+      wait(2200ms - delay)
+    } else {
+      wait(2200ms)
+    }
+
+    tab.key_up("space")
+    wait(1500ms)
+  }
+
+  expect tab.count(role(:img, "Star won")) == 3 and tab.is_visible("53.98 s")
+  expect drops(tab) == [51_900, 80_000, 43_100]
+  tab.reload()
+  tab.click("Markets")
+  expect tab.count(css("li:nth-child(9) .won")) == 3 and tab.is_visible("3 of 36 stars")
+  expect tab.texts(css(".tile small"))[8] == "53.98 s"
+}
