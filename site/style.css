@@ -45,17 +45,31 @@ dialog h2 { margin: 0; font: bold 1.6rem var(--font-heading) }
 .light button:not(.primary, .plain) { background: #ecd8ac; color: var(--ink) }
 .light button:not(.primary, .plain):hover { background: #e3c98f }
 
-.stage { position: relative; container-type: size }
+.apple-pippin { --peel: #e0682b }
+.apple-russet { --peel: #a4763a }
+.apple-bramley { --peel: #74a838 }
+.apple-mcintosh { --peel: #c42f35 }
+.apple-windfall { --peel: #6f4f35 }
+.apple-crab { --peel: #b8477e }
+
+.stage {
+  position: relative;
+  display: grid;
+  grid-template: "picture cart" minmax(0, 1fr) / minmax(0, 1fr) auto;
+  align-items: start;
+  container-type: size;
+}
 
 canvas {
   position: absolute;
+  grid-area: picture;
   width: 100%;
   height: 100%;
   cursor: pointer;
 }
 
 /* A long press must not scroll, select or open a menu. */
-canvas, .pedal {
+canvas, .pedal, .layer-buttons {
   touch-action: none;
   user-select: none;
   -webkit-user-select: none;

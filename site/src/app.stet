@@ -2,6 +2,7 @@
 import widgets/shortcuts
 import widgets/tooltips
 import ./cards { Card }
+import ./cart { CartPanel }
 import ./clicks
 import ./controls { Tools }
 import ./game
@@ -60,6 +61,7 @@ view Page() {
         on.pointercancel={pointer_up(event)}
         on.contextmenu={event.prevent_default()}
       />
+      if game.has_cart { <CartPanel/> }
       <div on.pointerdown={clicks.note(event)}><Card/></div>
     </div>
     <footer><Ledger/><Pedal/><Coach/></footer>

@@ -1,6 +1,6 @@
 // Changing a layer, as the player does it.
 import test_tabs { BrowserTab, css, role, wait }
-import ./helpers { ledger, open_small_game, pedal, pick, progress }
+import ./helpers { ledger, open_on_phone, open_small_game, pedal, pick, progress }
 
 with test_tabs
 
@@ -14,6 +14,15 @@ fn open_at(market: Str) -> BrowserTab {
 fn drops(tab: BrowserTab) -> List<Int> { ledger(tab)[..3] }
 
 fn coach_says(tab: BrowserTab) -> Text { tab.texts(css(".coach")).join("") }
+
+fn buttons(tab: BrowserTab) -> List<Text> { tab.texts(css(".layer-buttons button")) }
+
+fn button(number: Int) -> Text { css(".layer-buttons button:nth-child({number})") }
+
+// The numbers of the buttons that show a mark.
+fn marked(tab: BrowserTab) -> List<Text> { tab.texts(css("button[aria-pressed=true] strong")) }
+
+fn cart(tab: BrowserTab) -> List<Text> { tab.texts(css(".cart li")) }
 
 fn press_after(tab: BrowserTab, delay: Duration, key: Str) {
   wait(delay)
@@ -33,6 +42,8 @@ test "a marked layer is changed once the load has gone, and the pedal waits for 
   wait(500ms)
   expect drops(tab) == [140_334, 12_888, 21_778]
   expect coach_says(tab) == "Changing layer 2 for a fresh Pippin."
+  expect buttons(tab) == ["1 Pippin 87%", "2 Pippin 100%", "3 Pippin 87%", "4 Pippin 87%"]
+  expect cart(tab) == ["Pippin", "Pippin"] and marked(tab) == []
   wait(2800ms)
   tab.key_up("space")
   wait(1200ms)
@@ -45,8 +56,14 @@ test "a key before the first push marks nothing, and nor does a mark that's move
   tab.press("1")
   wait(1500ms)
   expect progress(tab) == ["0 of 8", "82 s"] and tab.is_visible("Watch Gran do it")
+  expect marked(tab) == []
   tab.key_down("space")
-  for key in ["1", "3", "3"] { press_after(tab, 500ms, key) }
+  for key in ["1", "3"] {
+    press_after(tab, 500ms, key)
+    expect marked(tab) == [key]
+  }
+
+  press_after(tab, 500ms, "3")
   wait(500ms)
   tab.key_up("space")
   wait(3s)
@@ -65,7 +82,7 @@ test "at a market with no cart, the number keys do nothing" {
     wait(100ms)
   }
 
-  expect drops(tab)[2] == 0
+  expect drops(tab)[2] == 0 and tab.count(css(".cart-panel")) == 0
 }
 
 test "two changes follow each other under a held pedal, a pause holds them, and R undoes them" {
@@ -93,7 +110,8 @@ test "two changes follow each other under a held pedal, a pause holds them, and 
   wait(100ms)
   expect coach_says(tab) == "Squeezing. Watch the bulge."
   tab.press("r")
-  expect drops(tab) == [183_000, 0, 0]
+  expect drops(tab) == [183_000, 0, 0] and cart(tab) == ["Windfall", "Russet", "Bramley"]
+  expect buttons(tab) == ["1 Pippin 100%", "2 Crab 100%", "3 McIntosh 100%", "4 Bramley 100%"]
 }
 
 test "a pause keeps the mark, and no key moves it until the ride goes on" {
@@ -102,7 +120,7 @@ test "a pause keeps the mark, and no key moves it until the ride goes on" {
   pedal(tab, 1s)
   for key in ["4", "p", "4", "2"] { tab.press(key) }
   wait(1s)
-  expect tab.is_visible("Carry on") and drops(tab)[2] == 0
+  expect tab.is_visible("Carry on") and drops(tab)[2] == 0 and marked(tab) == ["4"]
   tab.press("p")
   wait(500ms)
   expect coach_says(tab) == "Changing layer 4 for a fresh Pippin."
@@ -145,8 +163,86 @@ test "three changes win three stars at Second Helpings, which are kept over a re
 
   expect tab.count(role(:img, "Star won")) == 3 and tab.is_visible("53.98 s")
   expect drops(tab) == [51_900, 80_000, 43_100]
+  expect marked(tab) == [] and cart(tab) == [] and tab.is_visible("Empty cart")
   tab.reload()
   tab.click("Markets")
   expect tab.count(css("li:nth-child(9) .won")) == 3 and tab.is_visible("3 of 36 stars")
   expect tab.texts(css(".tile small"))[8] == "53.98 s"
+}
+
+test "the cart shows what's coming, in order and with its patches" {
+  tab = open_at("Wassail")
+  expect cart(tab) == ["patched Bramley", "McIntosh", "Russet", "Pippin"]
+  tab.press("space")
+  tab.press("3")
+  wait(100ms)
+  expect cart(tab) == ["McIntosh", "Russet", "Pippin"] and buttons(tab)[2] == "3 Bramley 100%"
+  expect tab.texts(css("button[aria-disabled=true] strong")) == ["3"]
+}
+
+test "on a phone held either way, one finger marks a layer while another pedals" {
+  set_time_limit(3m)
+  (width, height) = each((390, 760), (568, 320))
+  tab = open_on_phone(width: width, height: height)
+  pick(tab, "Second Helpings")
+  wait(600ms)
+  tab.finger_down("Hold to pedal", 20.0, 20.0, finger: 1)
+  wait(1s)
+  tab.finger_down(button(2), 20.0, 20.0, finger: 2)
+  tab.finger_up(finger: 2)
+  wait(1s)
+  tab.finger_up(finger: 1)
+  wait(1500ms)
+  tab.finger_down("Hold to pedal", 20.0, 20.0, finger: 1)
+  wait(500ms)
+  expect drops(tab) == [140_334, 12_888, 21_778]
+  wait(2800ms)
+  tab.finger_up(finger: 1)
+  wait(1200ms)
+  expect drops(tab) == [130_851, 22_371, 21_778]
+
+  // That leaves time for the change, and then for a second of pedaling.
+  tab.finger_down(button(1), 20.0, 20.0)
+  wait(3s)
+  expect drops(tab)[1] == 22_371 and tab.count(css(".pedal.held")) == 0
+}
+
+test "a layer's button neither starts a round nor ends a pause or Gran's turn" {
+  set_time_limit(2m)
+  tab = open_on_phone()
+  pick(tab, "Second Helpings")
+  for (step, heading) in [
+    ("", "Second Helpings"), ("Watch Gran do it", "“Push…”"), ("Pause", "Paused"),
+  ] {
+    if step != "" { tab.click(step) }
+    wait(600ms)
+    tab.finger_down(button(1), 20.0, 20.0)
+    tab.press("2")
+    wait(500ms)
+    tab.finger_up()
+    expect tab.texts(css(".note h2")) == [heading] and marked(tab) == []
+  }
+}
+
+test "a click, a tap and Enter each mark just once, and a pointer leaves the focus on the pedal" {
+  set_time_limit(2m)
+  tab = open_on_phone()
+  pick(tab, "Second Helpings")
+  wait(600ms)
+  tab.focus("Hold to pedal")
+  tab.key_down("space")
+  wait(500ms)
+  tab.click(button(1))
+  expect marked(tab) == ["1"]
+  tab.tap(button(2))
+  expect marked(tab) == ["2"] and tab.is_focused("Hold to pedal")
+  tab.tap(button(2))
+  expect marked(tab) == []
+  tab.press_in(button(3), "enter")
+  expect marked(tab) == ["3"]
+
+  // Space is still the pedal, though that button has the focus.
+  tab.key_up("space")
+  tab.press("space")
+  expect marked(tab) == ["3"]
 }

@@ -28,6 +28,7 @@ pub var motion = Motion(@round.press)
 var hands = Set<Hand>()
 var going: Going = :ready
 
+pub live has_cart = not @round.market.plan.cart.is_empty()
 pub live is_held = not @hands.is_empty()
 
 pub live next_stop: Size? = if @stop is some(stop) and stop + 1 < season.plans.size {

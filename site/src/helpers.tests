@@ -18,6 +18,16 @@ pub fn open_small_game() -> BrowserTab {
   tab
 }
 
+pub fn open_on_phone(width: Int = 390, height: Int = 760) -> BrowserTab {
+  tab = test_tabs.open_blank_tab()
+  tab.add_touch_screen()
+  tab.resize(width, height)
+  tab.visit("/")
+  tab.set_frame_rate(10)
+  wait(300ms)
+  tab
+}
+
 pub fn pick(tab: BrowserTab, name: Str) {
   tab.click("Markets")
   tab.click(css(".tile strong", text: name))

@@ -31,14 +31,7 @@ li { margin: 0 }
 .tile small { color: #6b5335 }
 
 .layers { display: grid; align-content: end; gap: 2px; height: 3.2rem; margin-bottom: 0.4rem }
-.layers span { width: 3.6rem; height: 0.5rem; border-radius: 0.25rem }
-
-.apple-pippin { background: #e0682b }
-.apple-russet { background: #a4763a }
-.apple-bramley { background: #74a838 }
-.apple-mcintosh { background: #c42f35 }
-.apple-windfall { background: #6f4f35 }
-.apple-crab { background: #b8477e }
+.layers span { width: 3.6rem; height: 0.5rem; border-radius: 0.25rem; background: var(--peel) }
 
 .stars { color: #cdbb95; font-size: 1.3rem; line-height: 1.3 }
 .won { color: #d98300 }

@@ -1,6 +1,6 @@
 // The second for which a result's buttons take no press.
 import test_tabs { BrowserTab, becomes_true, css, role, wait }
-import ./helpers { ledger, open_small_game, pedal }
+import ./helpers { ledger, open_on_phone, open_small_game, pedal }
 
 with test_tabs
 
@@ -31,16 +31,6 @@ fn win_with_enter(tab: BrowserTab) {
 
   tab.key_down("enter")
   wait_for_result(tab)
-}
-
-fn open_on_phone() -> BrowserTab {
-  tab = test_tabs.open_blank_tab()
-  tab.add_touch_screen()
-  tab.resize(390, 760)
-  tab.visit("/")
-  tab.set_frame_rate(10)
-  wait(300ms)
-  tab
 }
 
 test "the next push on Enter leaves a win on the screen, and a later one goes on" {

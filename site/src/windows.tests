@@ -169,3 +169,43 @@ test "whatever came before, nothing lies over the cloths or the pedal while the 
 
   expect covered == []
 }
+
+test "in any window, the cart and the buttons fit beside the picture, and cover nothing" {
+  set_time_limit(5m)
+  tab = helpers.open_small_game()
+
+  // This has the longest cart, and the longest figures.
+  helpers.pick(tab, "Wassail")
+  pedal(tab, 100ms)
+  var misfits = List<(Int, Int)>()
+  for width in [320, 427, 568, 609, 897, 1280] {
+    for height in heights {
+      tab.resize(width, height)
+      footer = if height >= 200 { ", .pedal, .coach, .ledger dt, .ledger dd" } else { "" }
+      parts = tab.bounding_boxes(css("canvas, .cart, .layer-buttons button, .tools button{footer}"))
+      fits = tab.bounding_box(css("canvas")).height >= 0.4 * F64(height)
+        and parts.all(part => is_inside(part, window_of(width, height)))
+        and parts.all(part => parts.count(other => other.overlaps(part)) == 1)
+      if not fits { misfits.push((width, height)) }
+    }
+  }
+
+  expect misfits == []
+}
+
+test "on a phone held either way, each layer's button suits a thumb and the whole cart shows" {
+  set_time_limit(3m)
+  tab = helpers.open_small_game()
+  helpers.pick(tab, "Wassail")
+  tab.press("space")
+  for (width, height) in [
+    (320, 460), (320, 568), (375, 553), (390, 660), (390, 760), (568, 270), (568, 300), (568, 320),
+    (667, 300), (667, 375), (844, 390), (932, 430),
+  ] {
+    tab.resize(width, height)
+    boxes = tab.bounding_boxes(css(".layer-buttons button"))
+    expect boxes.size == 4 and boxes.all(box => box.width >= 44.0 and box.height >= 44.0)
+    expect shows(tab, ".cart ol", "li") and shows(tab, ".layer-buttons button:last-child", "span")
+    expect count_over_stack_and_pedal(tab) == [0, 0]
+  }
+}

@@ -118,7 +118,7 @@ pub fn label(pen: Pen, words: Str, center: Point, size: F64, color: Color) {
   pen.fill_text(words, center.x, center.y)
 }
 
-// The color of each apple's skin. markets.css has the same ones.
+// The color of each apple's skin. style.css has the same ones.
 pub table peel(kind: Apple) -> Color {
   :pippin   => rgb(0xe0682b)
   :russet   => rgb(0xa4763a)
