@@ -7,10 +7,26 @@ const drops_per_plip = 260
 const ticks_per_creak = 16
 
 // A plip rises in pitch as its bottle fills, and `level` is how full that is, from 0 to 1.
-pub type Cue = plip(level: F64) | creak | alarm | cork | burst | fanfare | bell
+pub type Cue =
+  | plip(level: F64)
+  | creak
+  | alarm
+  | cork
+  | burst
+  | layer_out
+  | layer_in
+  | fanfare
+  | bell
 
 // The counts that are compared from one frame to the next.
-pub data Tally { plips: Int, creaks: Int, corks: Int, bursts: Int }
+pub data Tally {
+  plips: Int,
+  creaks: Int,
+  corks: Int,
+  bursts: Int,
+  changes_begun: Int,
+  changes_ended: Int,
+}
 
 pub fn tally(round: Round) -> Tally {
   Tally {
@@ -18,6 +34,8 @@ pub fn tally(round: Round) -> Tally {
     creaks: round.ticks / ticks_per_creak,
     corks: round.press.row.full_count(),
     bursts: round.press.burst_count(),
+    changes_begun: round.log.changes.size,
+    changes_ended: round.log.changes.size - (if round.press.change is none { 0 } else { 1 }),
   }
 }
 
@@ -32,6 +50,8 @@ pub fn since(before: Tally, round: Round) -> List<Cue> {
   if now.creaks > before.creaks and complaint(round) is some(cue) { cues.push(cue) }
   if now.corks > before.corks { cues.push(:cork) }
   if now.bursts > before.bursts { cues.push(:burst) }
+  if now.changes_ended > before.changes_ended { cues.push(:layer_in) }
+  if now.changes_begun > before.changes_begun { cues.push(:layer_out) }
   if round.outcome() is some(outcome) {
     cues.push(if outcome == :filled { :fanfare } else { :bell })
   }

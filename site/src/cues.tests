@@ -26,3 +26,15 @@ test "a cloth creaks, and then sounds the alarm, before it bursts" {
 }
 
 test "an idle press is silent until the bell" { expect heard(0, 1) == [Cue.bell] }
+
+test "each change is heard as it begins and as it ends, even if another follows straight on" {
+  var round = Round(Market(season.plans[8]), :player), sounds = List<(Int, Cue)>()
+  for frame in 0..100 {
+    if frame < 2 { round.toggle_mark(frame) }
+    before = tally(round)
+    round.advance(70, false)
+    for cue in since(before, round) { sounds.push((round.ticks, cue)) }
+  }
+
+  expect sounds == [(7, :layer_out), (203, :layer_in), (203, :layer_out), (406, :layer_in)]
+}

@@ -55,6 +55,8 @@ fn notes_of(cue: Cue) -> List<Note> {
       volume: 0.12,
       is_rough: true,
     })
+    :layer_out => [Note { from: 240.0, to: 70.0, seconds: 0.45, volume: 0.08, is_rough: true }]
+    :layer_in => [Note { from: 150.0, to: 60.0, seconds: 0.16, volume: 0.3 }, chime(784.0, 0.0)]
     :fanfare => [chime(523.0, 0.2), chime(659.0, 0.35), chime(784.0, 0.5), chime(1047.0, 0.65)]
     :bell => [chime(392.0, 0.0), chime(311.0, 0.45)]
   }

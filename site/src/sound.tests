@@ -64,3 +64,14 @@ test "through a win and a loss, each frame plays just the notes that its cues ca
 
   expect called_for.last() == last_cue
 }
+
+test "a change of layer is heard, unless the game is muted" {
+  set_time_limit(2m)
+  tab = open_small_game()
+  helpers.pick(tab, "Second Helpings")
+  is_silent = each(false, true)
+  if is_silent { tab.press("m") }
+  for key in ["space", "1"] { tab.press(key) }
+  wait(2500ms)
+  expect heard() == (if is_silent { [] } else { notes_of(:layer_out) + notes_of(:layer_in) })
+}

@@ -306,3 +306,49 @@ test "a fast screen doesn't hurry the press, and so doesn't shorten a warning" {
   for _ in 0..100 { press.tick(true) }
   expect ledger(tab)[1] == press.row.drops()
 }
+
+fn second_helpings() -> Press { Press(season.plans[8].stack, 8, cart: season.plans[8].cart) }
+
+fn is_mark(color: TestColor) -> Bool { (color.r, color.g, color.b) == (0x16, 0x67, 0xc9) }
+
+test "the mark shows on its own layer, and hides neither a red cloth nor its pegs" {
+  set_time_limit(2m)
+  tab = open_game()
+  (width, height) = each((1280, 800), (390, 760))
+  tab.resize(width, height)
+  helpers.pick(tab, "Second Helpings")
+  tab.key_down("space")
+  wait(1s)
+  tab.press("3")
+
+  var press = second_helpings()
+  for _ in 0..100 { press.tick(true) }
+  for (ticks, look) in [(100, Look.whole), (70, :red)] {
+    wait(10ms * ticks)
+    for _ in 0..ticks { press.tick(true) }
+    middles = shape.shapes_of(press).map(outline => outline.middle())
+    expect middles.map(y => is_mark(color_in_scene(tab, -195.0, y + 14.0)))
+      == [false, false, true, false]
+    expect looks_on(tab, layout_of(tab), press) == [look, look, look, look]
+    expect [-184.0, 184.0].all(x => color_in_scene(tab, x, middles[2]).r == 255)
+  }
+}
+
+test "in a change the old layer goes out to the left, and the fresh one comes in from the right" {
+  set_time_limit(2m)
+  tab = open_game()
+  helpers.pick(tab, "Second Helpings")
+  for key in ["space", "2"] { tab.press(key) }
+
+  // Whether there's pulp at the left of that layer's place, near its middle and at its right.
+  y = shape.shapes_of(second_helpings())[1].middle() + 16.0
+  for (delay, has_pulp) in [
+    (600ms, [true, true, false]),
+    (400ms, [true, false, true]),
+    (400ms, [false, true, true]),
+    (600ms, [false, true, false]),
+  ] {
+    wait(delay)
+    expect [-160.0, 0.0, 160.0].map(x => color_in_scene(tab, x, y).r > 150) == has_pulp
+  }
+}

@@ -28,6 +28,8 @@ pub fn Drips.new(press: Press) -> Drips { Drips { seen: press.layers.map(look_at
 pub fn Drips.follow(edit self, press: Press, seconds: F64) {
   for edit drip in @falling { drip.fall(seconds) }
   for i, outline in shape.shapes_of(press) {
+    // A fresh layer may hold less than the old one did, but that juice didn't drip.
+    if press.is_changing(i) { @seen[i] = look_at(press.layers[i]) }
     (before, now) = (@seen[i], look_at(press.layers[i]))
     spray = if now.is_burst and not before.is_burst { spray_at_a_burst } else { 0 }
     for _ in 0..before.drips_left - now.drips_left + spray {

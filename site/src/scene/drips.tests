@@ -23,3 +23,18 @@ test "a burst throws up a spray" {
   while press.burst_count() == 0 { run(edit press, edit drips, true, 1) }
   expect drips.falling.count(drip => drip.kind == :spilled) >= 70
 }
+
+test "a change of layer makes no drips, whichever of the two holds more" {
+  (crab, bramley) = (Recipe { apple: :crab }, Recipe { apple: :bramley })
+  var press = Press([bramley], 3, cart: [crab, bramley])
+  var drips = Drips(press)
+  for _ in 0..2 {
+    press.toggle_mark(0)
+    expect press.begin_change()
+    run(edit press, edit drips, false, 200)
+  }
+
+  expect drips.made == 0
+  run(edit press, edit drips, true, 200)
+  expect (drips.made - press.row.drops() / 22).abs() <= 1
+}

@@ -48,6 +48,7 @@ pub const wood = rgb(0xa5693a)
 pub const dark_wood = rgb(0x6e4123)
 pub const pale_wood = rgb(0xd2a065)
 pub const alarm = rgb(0xe0231c)
+pub const mark = rgb(0x1667c9)
 
 // Goes from `from` to `to` as `amount` goes from 0 to 1, and no further either way.
 pub fn between(from: F64, to: F64, amount: F64) -> F64 {

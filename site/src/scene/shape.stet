@@ -33,7 +33,7 @@ fn bulge_pixels(cloth: Cloth) -> Int {
   peg_pixels(cloth) + min(excess.ceil_div(2 * strain_per_pixel), 22)
 }
 
-fn height_of(layer: Layer, press: Press) -> F64 {
+pub fn height_of(layer: Layer, press: Press) -> F64 {
   fresh = min(stack_room / F64(press.layers.size) - rack_thickness, tallest_layer)
   fresh * between(0.6, 1.0, fraction(layer.pulp.wetness()))
     * between(1.0, 0.8, fraction(press.load))

@@ -14,7 +14,8 @@ const packed_pulp = rgb(0x45190a)
 const stretched_cloth = rgb(0xffa23e)
 const drops_per_bead = 800
 
-pub fn draw_layer(pen: Pen, layer: Layer, shape: Shape, position: Int) {
+// `slide` is how far the layer is from its place, to the right. Its rack and its pegs stay there.
+pub fn draw_layer(pen: Pen, layer: Layer, shape: Shape, position: Int, slide: F64) {
   // A whole cloth that's over its limit is outlined in red, and tagged with a warning.
   spec is_over = layer.cloth.strain > layer.cloth.weave.limit and not layer.cloth.is_burst()
   claim if is_over {
@@ -28,16 +29,26 @@ pub fn draw_layer(pen: Pen, layer: Layer, shape: Shape, position: Int) {
     or (draw_peg(shape: shape, side: -1.0) called and draw_peg(shape: shape, side: 1.0) called)
 
   draw_rack(pen, shape.top + shape.height)
+  draw_bundle(pen, layer, shape, position, slide)
+  if not layer.cloth.is_burst() {
+    draw_peg(pen, shape, -1.0)
+    draw_peg(pen, shape, 1.0)
+  }
+}
+
+// Draws the pulp in its cloth, which fades as it slides out beyond the frame.
+pub fn draw_bundle(pen: Pen, layer: Layer, shape: Shape, position: Int, slide: F64) {
   pen.save()
-  pen.translate(0, shape.middle())
+  pen.translate(slide, shape.middle())
+  pen.global_alpha = paint.between(1.0, 0.0, (slide.abs() - 300.0) / 100.0)
   trace_outline(pen, shape)
   fill_with_pulp(pen, layer.pulp, shape)
   draw_cloth(pen, layer.cloth)
   draw_peel(pen, paint.peel(layer.pulp.apple), shape, position)
   draw_beads(pen, layer.pulp, shape, position)
   if layer.cloth.weave == :patched { draw_patches(pen, shape) }
-  for side in [-1.0, 1.0] {
-    if layer.cloth.is_burst() { draw_rip(pen, shape, side) } else { draw_peg(pen, shape, side) }
+  if layer.cloth.is_burst() {
+    for side in [-1.0, 1.0] { draw_rip(pen, shape, side) }
   }
 
   draw_tag(pen, layer)
@@ -148,8 +159,8 @@ fn draw_patches(pen: Pen, shape: Shape) {
 
 // A peg reaches in from the frame, and its tip marks the cloth's limit.
 fn draw_peg(pen: Pen, shape: Shape, side: F64) {
-  tip = at(side * (half_width + shape.peg), 0.0)
-  line(pen, [tip.plus(side * 10.0, 0.0), at(side * 212.0, 0.0)], 6.0, paint.brass)
+  tip = at(side * (half_width + shape.peg), shape.middle())
+  line(pen, [tip.plus(side * 10.0, 0.0), at(side * 212.0, tip.y)], 6.0, paint.brass)
   paint.polygon(pen, [tip, tip.plus(side * 14.0, -9.0), tip.plus(side * 14.0, 9.0)], white)
 }
 
