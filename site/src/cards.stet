@@ -158,12 +158,20 @@ view Goal(is_met: Bool, name: Str, children: view()) {
 fn lesson(round: Round) -> Str {
   if round.stars() == 3 { return "Gran pretends that she wasn't watching." }
   if round.stars() == 2 { return "Clear as a bell. Now find where the seconds went." }
-  if round.press.burst_count() > 0 {
+  if round.press.burst_count() > 0 or round.log.changes.any(change => change.was_burst) {
     return "A cloth bursts after a second and a half in the red. Let go sooner."
+  }
+
+  if round.outcome() == :spilled_too_much {
+    return "What's left in a layer is spilled when it's changed. Press it drier first."
   }
 
   if round.press.row.bottles.any(bottle => not bottle.is_clear()) {
     return "A red cloth lets pulp into the bottle. Stop just short of the pegs."
+  }
+
+  if not round.press.cart.is_empty() {
+    return "Tired pulp gives little. Change it for a fresh layer."
   }
 
   "Push until the edges go dark, and rest until they fade. Both halves count."

@@ -1,5 +1,6 @@
 import test_tabs { BrowserTab, css, role, wait }
 import ./helpers { ledger, open_small_game, pedal, play_round, progress }
+import ./rules/market { Market }
 import ./rules/press { Press }
 
 with test_tabs
@@ -151,4 +152,31 @@ test "a double click on Watch Gran shows Gran, and doesn't take the bicycle from
   tab.double_click("Watch Gran do it")
   wait(1s)
   expect heading(tab) == ["“Push…”"]
+}
+
+test "Second Helpings' card and the help both explain the cart" {
+  tab = open_small_game()
+  helpers.pick(tab, "Second Helpings")
+  expect tab.has_text(css(".note"), "The cart has fresh layers. Mark a tired one")
+  tab.click("How to play")
+  expect tab.has_text(css("dialog"), "it's changed for the next in the cart")
+}
+
+// Plays Second Helpings to its end. The player pedals once, and marks the top layer at some ticks.
+fn lesson_after(pedaling_ticks: Int, mark_ticks: [Int], stack_size: Int = 4) -> Text {
+  var market = Market(season.plans[8])
+  market.plan.stack.truncate(stack_size)
+  var round = Round(market, :player)
+  while round.outcome() is none {
+    if mark_ticks.has(round.ticks) { round.toggle_mark(0) }
+    round.advance(100, round.ticks < pedaling_ticks)
+  }
+
+  lesson(round)
+}
+
+test "the lesson tells of an unused cart, a layer that went too soon, or a burst that was changed" {
+  expect lesson_after(100, []).starts_with("Tired pulp gives little.")
+  expect lesson_after(0, [0], stack_size: 1).starts_with("What's left in a layer is spilled")
+  expect lesson_after(430, [100], stack_size: 1).starts_with("A cloth bursts after")
 }

@@ -3,6 +3,7 @@
 import ./rules/bottles { drops_per_bottle }
 import ./rules/level { ticks_per_second }
 import ./rules/market { Market }
+import ./rules/press { ticks_to_change }
 import ./rules/round { Round }
 
 const width = 360.0
@@ -22,6 +23,12 @@ pub view PaceChart(round: Round) {
           height={height}
         />
       }
+      for change in round.log.changes key change.tick {
+        left = across(market, change.tick)
+        span = across(market, min(ticks_to_change, round.ticks - change.tick))
+        <rect class="change" x={left} width={span} height={height}/>
+        <text x={left + span / 2.0} y={height - 3.0}>"{change.position + 1}"</text>
+      }
       for bottle in 0..=market.bottle_count {
         y = down(market, bottle * drops_per_bottle)
         <line x2={width} y1={y} y2={y}/>
@@ -36,6 +43,7 @@ pub view PaceChart(round: Round) {
       <span class="player">"Your cider"</span>
       <span class="gran">"Gran's"</span>
       <span class="stroke">"Pedaling"</span>
+      if not round.log.changes.is_empty() { <span class="change">"Changes"</span> }
       <span class="end">"{market.opening_tick / ticks_per_second} s"</span>
     </figcaption>
   </figure>

@@ -26,6 +26,8 @@ li { display: flex; align-items: center; gap: 1rem; margin: 0 }
 
 .picture span { height: 1.9rem; border: 3px solid var(--cream); border-radius: 1rem }
 .picture .open { width: 4rem; background: #ee9d17 }
+.picture .marked { width: 4rem; background: #e6d3a8 }
+.picture:has(.marked) { background: #1667c9 }
 
 .picture .sealed {
   width: 5.2rem;

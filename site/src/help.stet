@@ -20,6 +20,9 @@ pub view Help(on.close) {
       <Sign look="tearing" name="Red, and past its pegs.">
         "Half a second of this clouds a bottle. A second and a half on end bursts the cloth."
       </Sign>
+      <Sign look="marked" name="Marked in blue.">
+        "The last four markets have a cart of fresh layers. As you ride, mark a layer by its button or its number. Once the load is off, it's changed for the next in the cart. That takes two seconds, and spills all the juice that's left in it."
+      </Sign>
     </ul>
     <div class="keys"><shortcuts.Sheet commands={controls.commands}/></div>
     <footer><button class="primary" on.click={on.close()}>"Got it"</button></footer>
