@@ -62,6 +62,15 @@ li strong { margin-inline-start: auto; font-variant-numeric: tabular-nums; white
   .aside h2 { font-size: 1.2rem }
 }
 
+/* The result's card is too tall to fit above the rider, so it stands on the other side. */
+@container (aspect-ratio >= 1.15) and (height >= 20rem) {
+  .results { right: 1.25rem; left: auto }
+}
+
+@container (aspect-ratio < 1.15) and (width >= 36rem) {
+  .results { max-width: min(30rem, 55%); margin-right: 0 }
+}
+
 @container (height < 34rem) {
   .note { padding: 0.7rem 1rem 0.8rem }
   h2 { font-size: 1.35rem }

@@ -11,6 +11,8 @@
   line-height: 1.15;
 }
 
+.idle { opacity: 0.35 }
+
 /* The cart is a wooden box on two wheels. */
 .cart {
   --wheel: radial-gradient(circle, #e6bb55 0.15em, #7c828e 0.2em 0.5em, transparent 0.55em);

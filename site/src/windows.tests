@@ -209,3 +209,41 @@ test "on a phone held either way, each layer's button suits a thumb and the whol
     expect count_over_stack_and_pedal(tab) == [0, 0]
   }
 }
+
+// The part of the window that has the rider's head and hat, whether pedaling or at rest.
+fn head_in(tab: BrowserTab) -> BoundingBox {
+  canvas = tab.bounding_box(css("canvas"))
+  layout = Layout(canvas.width, canvas.height)
+  (corner, width, height) = if layout.is_tall {
+    (at(-210.0, -15.0), 80.0, 65.0)
+  } else {
+    (at(-490.0, -300.0), 120.0, 90.0)
+  }
+
+  point = layout.on_canvas(corner)
+  BoundingBox {
+    x: canvas.x + point.x,
+    y: canvas.y + point.y,
+    width: width * layout.scale,
+    height: height * layout.scale,
+  }
+}
+
+test "on a desktop, the result's card leaves the rider's head uncovered" {
+  set_time_limit(3m)
+  tab = helpers.open_small_game()
+  helpers.pick(tab, each("First Pressing", "Barrow Fair"))
+
+  // With a layer thrown out, the cart can't make up for the bursts.
+  tab.key_down("space")
+  tab.press("1")
+  wait(15s)
+  for (width, height) in [
+    (800, 600), (1024, 768), (1280, 600), (1280, 800), (1366, 657), (1920, 950), (683, 900),
+    (960, 950), (1000, 950),
+  ] {
+    tab.resize(width, height)
+    expect not tab.bounding_box(css(".results")).overlaps(head_in(tab))
+    expect shows(tab, ".results", "h2, li, button")
+  }
+}
