@@ -105,6 +105,23 @@ li strong { margin-inline-start: auto; font-variant-numeric: tabular-nums; white
   .lesson { order: 1 }
 }
 
+/* Beside a cart there's less room, and Gran's card mustn't hide the changes that she's showing. */
+@container (width < 60rem) {
+  .note.aside.slim {
+    display: flex;
+    flex-direction: row-reverse;
+    align-items: center;
+    gap: 0.5rem;
+    inset: auto auto 0.25rem 0.25rem;
+    width: auto;
+    padding: 0.25rem 0.5rem 0.25rem 0.25rem;
+  }
+
+  .slim .kicker { display: none }
+  .aside.slim h2 { font-size: 0.9rem }
+  .slim footer { margin: 0 }
+}
+
 @media (prefers-reduced-motion: no-preference) {
   .met .star { animation: pop 0.45s backwards }
   .met:nth-child(2) .star { animation-delay: 0.25s }

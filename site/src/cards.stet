@@ -58,7 +58,11 @@ view Paused() {
 }
 
 view Demonstration() {
-  <section class="note aside light" aria-label="Gran's turn">
+  <section
+    class="note aside light"
+    class.slim={game.has_cart and game.phase != :over}
+    aria-label="Gran's turn"
+  >
     <p class="kicker">{game.round.market.plan.name}</p>
     if game.phase == :over {
       <h2>"“There. Easy.”"</h2>

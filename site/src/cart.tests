@@ -246,3 +246,14 @@ test "a click, a tap and Enter each mark just once, and a pointer leaves the foc
   tab.press("space")
   expect marked(tab) == ["3"]
 }
+
+test "Gran marks and changes a layer in her demonstration" {
+  set_time_limit(3m)
+  tab = open_at("Barrow Fair")
+  tab.click("Watch Gran do it")
+  wait(35_700ms)
+  expect marked(tab) == ["3"] and drops(tab)[2] == 0
+  wait(100ms)
+  expect coach_says(tab) == "Changing layer 3 for a fresh Russet."
+    and cart(tab) == ["Crab", "Russet"]
+}

@@ -6,10 +6,14 @@ import ./sound
 
 pub type Action = pause | start_over | mute | mark(position: Size)
 
-pub const commands: List<Command<Action>> = [
+pub const tool_commands: List<Command<Action>> = [
   Command { id: Action.pause, label: "Pause, or carry on", keys: "p" },
   Command { id: Action.start_over, label: "Start over", keys: "r" },
   Command { id: Action.mute, label: "Mute", keys: "m" },
+]
+
+// The help gives the layers' keys in a sentence, and not in four more rows.
+pub const commands: List<Command<Action>> = tool_commands + [
   Command { id: Action.mark(0), label: "Mark the top layer", keys: "1" },
   Command { id: Action.mark(1), label: "Mark the second layer", keys: "2" },
   Command { id: Action.mark(2), label: "Mark the third layer", keys: "3" },

@@ -1,3 +1,5 @@
+.help { width: 36rem }
+
 h2:focus { outline: none }
 h2 + p { margin-top: 0.25rem }
 ul { display: grid; gap: 0.7rem; margin: 1rem 0; padding: 0; list-style: none }

@@ -21,10 +21,10 @@ pub view Help(on.close) {
         "Half a second of this clouds a bottle. A second and a half on end bursts the cloth."
       </Sign>
       <Sign look="marked" name="Marked in blue.">
-        "The last four markets have a cart of fresh layers. As you ride, mark a layer by its button or its number. Once the load is off, it's changed for the next in the cart. That takes two seconds, and spills all the juice that's left in it."
+        "The last four markets have a cart of fresh layers. As you ride, mark a layer by its button or by keys 1 to 4. Once the load is off, it's changed for the next in the cart. That takes two seconds, and spills all the juice that's left in it."
       </Sign>
     </ul>
-    <div class="keys"><shortcuts.Sheet commands={controls.commands}/></div>
+    <div class="keys"><shortcuts.Sheet commands={controls.tool_commands}/></div>
     <footer><button class="primary" on.click={on.close()}>"Got it"</button></footer>
   </Modal>
 }

@@ -247,3 +247,28 @@ test "on a desktop, the result's card leaves the rider's head uncovered" {
     expect shows(tab, ".results", "h2, li, button")
   }
 }
+
+test "beside a cart, Gran's card hides neither the stack nor a layer's button" {
+  set_time_limit(3m)
+  tab = helpers.open_small_game()
+  helpers.pick(tab, "Second Helpings")
+  tab.click("Watch Gran do it")
+  wait(3s)
+  expect tab.is_visible("“…and let it breathe.”")
+  for (width, height) in [
+    (320, 568), (375, 553), (390, 760), (568, 270), (568, 320), (844, 390), (959, 600), (960, 600),
+    (1280, 800),
+  ] {
+    tab.resize(width, height)
+    parts = tab.bounding_boxes(css(".layer-buttons button")) + [stack_in(tab)]
+    card = tab.bounding_box(css(".note"))
+    expect not parts.any(part => part.overlaps(card)) and shows(tab, ".note", "h2, button")
+  }
+}
+
+test "on a small phone on its side, the card that explains the cart needs no scrolling" {
+  tab = open_game()
+  helpers.pick(tab, "Second Helpings")
+  tab.resize(568, 320)
+  expect shows(tab, ".note", "h2, p, button")
+}

@@ -72,7 +72,7 @@ pub const plans: List<Plan> = [
   },
   Plan {
     name: "Second Helpings",
-    advice: "The cart has fresh layers. Mark a tired one by its button or number, and rest to change it. Its juice is spilled.",
+    advice: "The cart has fresh layers. Mark a tired one by its button, and rest to change it. Its juice spills.",
     stack: [pippin, pippin, pippin, pippin],
     cart: [pippin, pippin, pippin],
     seconds: 60,
