@@ -10,7 +10,9 @@ import ./help { Help }
 import ./markets { Markets }
 import ./readouts { Coach, Ledger, Progress }
 import ./rules/cloth
+import ./rules/gran
 import ./rules/market
+import ./rules/press
 import ./rules/round
 import ./sound { Speaker, WebAudio }
 import ./stage { Stage }
@@ -21,6 +23,10 @@ with Speaker = WebAudio {}
 // has a press of its own.
 claim never uses round.Round.advance except [stage.animate]
 claim never uses cloth.Cloth.bear except [round.Round.advance, market.Market.new]
+
+// Nothing else changes a layer either, and only Gran or the player's own press marks one.
+claim never uses press.Press.begin_change except [round.Round.advance, market.Market.new]
+claim never uses press.Press.toggle_mark except [game.toggle_mark, gran.ride]
 
 // Every note comes by way of `sound.play`, so none gets around Mute.
 claim never uses Speaker.play except [sound.play]

@@ -113,6 +113,8 @@ pub fn release(hand: Hand) {
 pub fn can_mark(position: Size) -> Bool { @is_player_riding and @round.can_mark(position) }
 
 pub fn toggle_mark(position: Size) {
+  claim if not old @is_player_riding { Round.toggle_mark never called }
+
   if can_mark(position) { @round.toggle_mark(position) }
 }
 

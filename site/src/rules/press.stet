@@ -93,6 +93,13 @@ pub fn Press.can_mark(self, position: Size) -> Bool {
 
 // Moves the mark to a layer, or clears it if it's there already.
 pub fn Press.toggle_mark(edit self, position: Size) {
+  claim identical(self, Press { ..old self, mark: @mark })
+  claim if position >= @layers.size or @cart.is_empty() or @change?.position == position {
+    @mark == old @mark
+  } else {
+    @mark == (if old @mark == position { none } else { position })
+  }
+
   if @can_mark(position) {
     @mark = if @mark == position { none } else { position }
   }
@@ -101,6 +108,33 @@ pub fn Press.toggle_mark(edit self, position: Size) {
 // Begins to change the marked layer if the press is ready for that, and returns whether it did.
 // Call it before each tick, so that a pedal that's held can't put the change off.
 pub fn Press.begin_change(edit self) -> Bool {
+  claim result == old (@mark is not none and @load == 0 and @change is none)
+  claim result or identical(self, old self)
+  claim identical(@row, old @row) and @load == old @load and @starting_drops == old @starting_drops
+
+  // No layer is touched but the marked one.
+  claim @layers.size == old @layers.size
+  claim every i, layer in old @layers { old @mark == i or identical(@layers[i], layer) }
+
+  // All its juice is spilled, and the cart's front layer takes its place, as good as new.
+  claim if result and old @mark is some(marked) {
+    (fresh, front) = (@layers[marked], (old @cart)[0])
+
+    @spilled == old @spilled + (old @layers)[marked].pulp.drops()
+      and @cart == (old @cart)[1..]
+      and fresh.pulp.apple == front.apple
+      and fresh.cloth.weave == front.weave
+      and fresh.cloth.strain == 0
+      and fresh.cloth.ticks_over == 0
+      and (every ring in fresh.pulp.rings { ring.drops == front.apple.juice and ring.packing == 0 })
+      and @mark is none
+      and @change?.position == marked
+      and @change?.ticks == 0
+  }
+
+  // Changing a layer can't bring a lost order back.
+  claim if not old @is_order_in_reach() { not @is_order_in_reach() }
+
   position = @mark else return false
   if @load > 0 or @change is not none { return false }
 
@@ -139,6 +173,16 @@ pub fn Press.tick(edit self, is_pedaling: Bool) {
 
   // Letting go never tightens the press.
   claim is_pedaling or @load == 0 or @load < old @load
+
+  // A change lasts for 200 ticks, with no load in any of them. Only a change holds the pedal back.
+  claim @cart == old @cart and @mark == old @mark
+  claim if old @change is some(change) {
+    @load == 0
+      and @change?.ticks == (if change.ticks < 199 { change.ticks + 1 } else { none })
+      and (@change is none or @change?.position == change.position)
+  } else {
+    @change is none and (not is_pedaling or @load == full or @load > old @load)
+  }
 
   // An order that's out of reach stays so. Giving up on it can't cost anyone a full row.
   claim @row.bottles.size == old @row.bottles.size

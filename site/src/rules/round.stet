@@ -32,6 +32,9 @@ pub type Round {
   claim @ticks <= @market.opening_tick
   claim @spare_ms < 10
   claim @press.row.bottles.size == @market.bottle_count
+  // Each change took one layer from the front of the cart, so none has left it twice.
+  claim @log.changes.size <= @market.plan.cart.size
+    and @press.cart == @market.plan.cart[@log.changes.size..]
   // Nobody plays on for more than two seconds at an order that's out of reach.
   claim (@lost_at is none) == @press.is_order_in_reach()
   claim if @lost_at is some(lost_at) { 0 <= (@ticks - lost_at) * tick_ms <= 2000 }
@@ -90,6 +93,10 @@ pub fn Round.can_mark(self, position: Size) -> Bool {
 }
 
 pub fn Round.toggle_mark(edit self, position: Size) {
+  claim identical(self, Round { ..old self, press: @press })
+  claim identical(@press.layers, old @press.layers) and @press.load == old @press.load
+  claim if @rider == :gran or old @outcome() is not none { identical(self, old self) }
+
   if @can_mark(position) { @press.toggle_mark(position) }
 }
 
@@ -122,6 +129,12 @@ pub fn Round.advance(edit self, elapsed_ms: Size, is_button_held: Bool) {
     }
   }
 
+  // The player never loses a layer that they haven't marked.
+  claim if @rider == :player and old @press.mark is none { @press.cart == old @press.cart }
+  claim if @rider == :player and @press.change is some(change) {
+    old @press.mark == change.position or old @press.change?.position == change.position
+  }
+
   // The two seconds never start again.
   claim if old @lost_at is not none { @lost_at == old @lost_at }
 
@@ -136,6 +149,15 @@ pub fn Round.advance(edit self, elapsed_ms: Size, is_button_held: Bool) {
       layer.cloth.ticks_over - (old @press.layers)[i].cloth.ticks_over <= @ticks - old @ticks
     }
 
+    invariant @rider == old @rider
+    invariant if @rider == :player {
+      (@press.mark is none or @press.mark == old @press.mark)
+        and (old @press.mark is not none or @press.cart == old @press.cart)
+        and (@press.change is none
+          or @press.change?.position == old @press.mark
+          or @press.change?.position == old @press.change?.position)
+    }
+
     if @outcome() is not none { return }
     @begin_change()
     @tick(is_button_held)
@@ -146,10 +168,13 @@ pub fn Round.advance(edit self, elapsed_ms: Size, is_button_held: Bool) {
 fn Round.begin_change(edit self) {
   require @outcome() is none
 
-  if @press.begin_change() and @press.change is some(change) {
-    if @lost_at is none and not @press.is_order_in_reach() { @lost_at = @ticks }
-    @log.note_change(@ticks, change)
-  }
+  // If that puts the order out of reach, the two seconds start at once.
+  claim if old @press.is_order_in_reach() and not @press.is_order_in_reach() { @lost_at == @ticks }
+
+  was_in_reach = @press.is_order_in_reach()
+  if not @press.begin_change() { return }
+  if not @press.is_order_in_reach() and was_in_reach { @lost_at = @ticks }
+  @log.note_change(@ticks, @press.change else panic("a change has just begun"))
 }
 
 fn Round.tick(edit self, is_button_held: Bool) {

@@ -27,6 +27,11 @@ pub fn draw(pen: Pen, layout: Layout, round: Round, motion: Motion) {
     }
   }
 
+  // A cloth that's over its limit is in its place, and not sliding in from the cart.
+  claim before stack.draw_layer(_, layer, _, _, slide) {
+    slide == 0.0 or not layer.cloth.is_tearing()
+  }
+
   pen.reset()
   pen.line_cap = :round
   pen.line_join = :round
