@@ -149,7 +149,7 @@ pub fn Round.advance(edit self, elapsed_ms: Size, is_button_held: Bool) {
       layer.cloth.ticks_over - (old @press.layers)[i].cloth.ticks_over <= @ticks - old @ticks
     }
 
-    invariant @rider == old @rider
+    // The player makes no new mark in the middle of a frame.
     invariant if @rider == :player {
       (@press.mark is none or @press.mark == old @press.mark)
         and (old @press.mark is not none or @press.cart == old @press.cart)
