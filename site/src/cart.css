@@ -7,7 +7,7 @@
   gap: 0.4rem;
   height: 100cqh;
   padding: 0.25rem 0.3rem;
-  font-size: clamp(0.75rem, 1.3cqw, 1rem);
+  font-size: clamp(0.75rem, min(1.3cqw, 3.2cqh), 1rem);
   line-height: 1.15;
 }
 
@@ -21,7 +21,9 @@
   height: 10.6em;
   max-height: 100%;
   padding-bottom: 1em;
-  background: var(--wheel) 15% 100% / 1.1em 1.1em no-repeat, var(--wheel) 85% 100% / 1.1em 1.1em no-repeat;
+  background:
+    var(--wheel) 15% 100% / 1.1em 1.1em no-repeat,
+    var(--wheel) 85% 100% / 1.1em 1.1em no-repeat;
 }
 
 h2 { margin: 0 0 0.2em; color: #d6bf9c; font: inherit; text-align: center; white-space: nowrap }
@@ -89,7 +91,7 @@ button[aria-pressed="true"] { background: #1667c9; color: white; box-shadow: ins
 
 /* As the picture gets shorter, these spread sideways so that each button still suits a thumb. */
 @container (height < 20.5rem) {
-  .cart-panel { --column: 4.25rem; grid-template: minmax(0, 1fr) / var(--column) auto; font-size: 0.75rem }
+  .cart-panel { --column: 4.25rem; grid-template: minmax(0, 1fr) / var(--column) auto }
   .layer-buttons { grid-template-columns: var(--column) }
 }
 

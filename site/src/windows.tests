@@ -200,7 +200,7 @@ test "on a phone held either way, each layer's button suits a thumb and the whol
   tab.press("space")
   for (width, height) in [
     (320, 460), (320, 568), (375, 553), (390, 660), (390, 760), (568, 270), (568, 300), (568, 320),
-    (667, 300), (667, 375), (844, 390), (932, 430),
+    (667, 300), (667, 375), (844, 390), (932, 430), (1280, 433),
   ] {
     tab.resize(width, height)
     boxes = tab.bounding_boxes(css(".layer-buttons button"))
