@@ -6,9 +6,10 @@ import ./logbook { Logbook }
 import ./market { Market }
 import ./press { Press }
 
-// However late a frame is, the press moves no more than this before it's drawn again. That's what
-// stops a cloth from going over its limit and bursting unseen, between two frames.
-pub const most_ticks_a_frame = 10
+// A beat is 10 ms of real time. It plays one tick, or two in a hurry. However late a frame is, no
+// more than this many are played before the press is drawn again. That's what stops a cloth from
+// going over its limit and bursting unseen, between two frames.
+pub const most_beats_a_frame = 10
 
 // A lost round goes on for this long, so that the player sees the burst and the spill.
 const ticks_to_see_the_spill = 2 * ticks_per_second
@@ -24,7 +25,7 @@ pub type Round {
   pub readonly ticks: Size = 0,
   pub readonly is_pedaling: Bool = false,
   pub readonly log: Logbook = Logbook {},
-  // Time that has passed, but doesn't yet make a whole tick.
+  // Real time that has passed, but doesn't yet make a whole beat.
   spare_ms: Size = 0,
   // The tick at which the order went out of reach.
   lost_at: Size?,
@@ -100,18 +101,24 @@ pub fn Round.toggle_mark(edit self, position: Size) {
   if @can_mark(position) { @press.toggle_mark(position) }
 }
 
-// The real time that the round has been given so far.
+// The real time that the round has been given so far, if it has never been hurried.
 pub spec fn Round.played_ms(self) -> Int { @ticks * 10 + @spare_ms }
 
+// A red cloth is a warning, and the player needs real time to see it and let go.
+pub fn Round.can_hurry(self) -> Bool { @outcome() is none and not @press.is_tearing() }
+
 // Plays the time between one frame and the next.
-pub fn Round.advance(edit self, elapsed_ms: Size, is_button_held: Bool) {
+pub fn Round.advance(edit self, elapsed_ms: Size, is_button_held: Bool, is_hurried: Bool = false) {
   claim @press.starting_drops == old @press.starting_drops
   claim @press.layers.size == old @press.layers.size
 
-  // A tick takes 10 ms of real time, so a fast screen can't hurry a warning. Nor does the game fall
-  // behind at ten frames a second or more.
-  claim @played_ms() - old @played_ms() <= elapsed_ms
-  claim if @outcome() is none { @played_ms() - old @played_ms() == min(elapsed_ms, 100) }
+  // With Hurry off a tick takes 10 ms of real time, however fast the screen is. Nor does the game
+  // fall behind at ten frames a second or more.
+  claim if not is_hurried { @played_ms() - old @played_ms() <= elapsed_ms }
+  claim if not is_hurried and @outcome() is none {
+    @played_ms() - old @played_ms() == min(elapsed_ms, 100)
+  }
+
   claim every i, layer in @press.layers {
     layer.cloth.ticks_over - (old @press.layers)[i].cloth.ticks_over <= @ticks - old @ticks
   }
@@ -141,9 +148,9 @@ pub fn Round.advance(edit self, elapsed_ms: Size, is_button_held: Bool) {
   // Once a round is over, its result stands.
   claim if old @outcome() is not none { identical(@press, old @press) and @ticks == old @ticks }
 
-  due_ms = @spare_ms + min(elapsed_ms, most_ticks_a_frame * tick_ms)
+  due_ms = @spare_ms + min(elapsed_ms, most_beats_a_frame * tick_ms)
   @spare_ms = due_ms % tick_ms
-  for _ in 0..min(due_ms / tick_ms, most_ticks_a_frame) {
+  for _ in 0..min(due_ms / tick_ms, most_beats_a_frame) {
     // The proof is found without this, but takes most of a minute.
     invariant every i, layer in @press.layers {
       layer.cloth.ticks_over - (old @press.layers)[i].cloth.ticks_over <= @ticks - old @ticks
@@ -159,9 +166,17 @@ pub fn Round.advance(edit self, elapsed_ms: Size, is_button_held: Bool) {
     }
 
     if @outcome() is not none { return }
-    @begin_change()
-    @tick(is_button_held)
+    @step(is_button_held)
+    if is_hurried and @can_hurry() { @step(is_button_held) }
   }
+}
+
+// Plays one tick, which is the same in a hurry as at any other time.
+fn Round.step(edit self, is_button_held: Bool) {
+  require @outcome() is none
+
+  @begin_change()
+  @tick(is_button_held)
 }
 
 // A change begins between two ticks, and takes no time to throw out the old layer.

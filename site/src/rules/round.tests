@@ -30,13 +30,41 @@ test "however the frames are spaced, a cloth is red in at least 14 of them befor
   gaps: List<u16>,
 ) {
   var round = Round(first_market(), :player), frame = 0, red_frames = 0
+  is_hurried = each(false, true)
   while round.press.burst_count() == 0 {
-    round.advance(gaps.get(frame) else 5000, true)
+    round.advance(gaps.get(frame) else 5000, true, is_hurried: is_hurried)
     frame += 1
     if round.press.layers[0].cloth.is_tearing() { red_frames += 1 }
   }
 
   expect red_frames >= 14
+}
+
+test "a hurried round runs at twice the speed, on a fast screen and a slow one" {
+  frame_ms = each(1, 7, 35, 50, 100)
+  var round = Round(first_market(), :player)
+  for _ in 0..700 / frame_ms { round.advance(frame_ms, true, is_hurried: true) }
+  expect round.ticks == 140
+}
+
+test "a hurried frame that comes a minute late moves the press by a fifth of a second" {
+  var round = Round(first_market(), :player)
+  round.advance(60_000, true, is_hurried: true)
+  expect round.ticks == 20
+}
+
+test "Hurry leaves the warning its real second and a half, and takes up again after the burst" {
+  var round = Round(first_market(), :player), red_ms = 0, lost_ms = 0
+  is_hurried = each(false, true)
+  while round.outcome() is none {
+    if round.press.is_tearing() { red_ms += 1 }
+    if round.press.burst_count() > 0 { lost_ms += 1 }
+    round.advance(1, true, is_hurried: is_hurried)
+  }
+
+  // The first of the 150 ticks is over when the cloth turns red.
+  expect red_ms == 1490 and lost_ms == (if is_hurried { 1000 } else { 2000 })
+  expect round.ticks == 612 and figures(round) == [49_017, 11_913, 14_070]
 }
 
 test "someone who never pedals is too late" {
@@ -58,7 +86,8 @@ test "the stars are for a full row, a clear one and a quick one" {
 
 test "Gran ignores the button, and takes just as long as she did in her rehearsal" {
   var round = Round(first_market(), :gran)
-  while round.outcome() is none { round.advance(16, true) }
+  is_hurried = each(false, true)
+  while round.outcome() is none { round.advance(16, true, is_hurried: is_hurried) }
   expect round.outcome() == :filled and round.ticks == round.market.gran_ticks
 }
 
@@ -281,7 +310,14 @@ fn Model.tick(edit self, is_held: Bool) {
   if @bottled == @order { @ends_at = @now }
 }
 
-test "a round with a cart agrees with the model in every frame, whatever is marked and when" (
+// Plays 10 ms of real time.
+fn Model.wait(edit self, is_held: Bool, is_hurried: Bool) {
+  if @now < @ends_at { @tick(is_held) }
+  is_red = @layers.any(layer => 0 < layer.cloth.ticks_over < 150)
+  if @now < @ends_at and is_hurried and not is_red { @tick(is_held) }
+}
+
+test "a round with a cart agrees with the model in every frame, whatever is marked or hurried" (
   seed: u32,
 ) {
   set_time_limit(2m)
@@ -290,6 +326,7 @@ test "a round with a cart agrees with the model in every frame, whatever is mark
     (season.surprise(seed).stack, season.surprise(Int(seed) + 1).stack[..rng.below(5)])
   market = market_of(stack, 1 + rng.below(16), 1 + rng.below(2500), cart: cart)
   (on, off, rarity) = (50 + rng.below(450), rng.below(500), 1 + rng.below(60))
+  uses_hurry = each(false, true)
 
   var round = Round(market, :player)
   var model = Model {
@@ -307,10 +344,9 @@ test "a round with a cart agrees with the model in every frame, whatever is mark
     }
 
     (frame, is_held) = (rng.below(11), round.ticks % (on + off) < on)
-    round.advance(frame * tick_ms, is_held)
-    for _ in 0..frame {
-      if model.now < model.ends_at { model.tick(is_held) }
-    }
+    is_hurried = uses_hurry and rng.below(4) > 0
+    round.advance(frame * tick_ms, is_held, is_hurried: is_hurried)
+    for _ in 0..frame { model.wait(is_held, is_hurried) }
 
     in_pulp = (model.layers + model.cart).sum(layer => layer.pulp.drops())
     expect figures(round) == [in_pulp, model.bottled, model.spilled]
@@ -321,4 +357,29 @@ test "a round with a cart agrees with the model in every frame, whatever is mark
   }
 
   expect round.ticks == model.ends_at and (round.outcome() == :spilled_too_much) == model.is_lost()
+}
+
+test "the same pushes and marks by the round's clock end the same way, hurried or not" (seed: u32) {
+  set_time_limit(2m)
+  var rng = random.new(seed)
+  plan = season.plans[8 + rng.below(4)]
+  market = market_of(plan.stack, 1 + rng.below(4), 1 + rng.below(2500), cart: plan.cart)
+  (on, off) = (50 + rng.below(450), rng.below(500))
+
+  var hurried = Round(market, :player), usual = Round(market, :player)
+  while hurried.outcome() is none {
+    if rng.below(40) == 0 {
+      position = rng.below(4)
+      hurried.toggle_mark(position)
+      usual.toggle_mark(position)
+    }
+
+    is_held = hurried.ticks % (on + off) < on
+    hurried.advance(rng.below(130), is_held, is_hurried: rng.below(4) > 0)
+    for _ in 0..hurried.ticks - usual.ticks { usual.advance(tick_ms, is_held) }
+    expect figures(hurried) == figures(usual)
+  }
+
+  expect hurried.outcome() == usual.outcome() and hurried.ticks == usual.ticks
+  expect hurried.stars() == usual.stars() and hurried.log == usual.log
 }
