@@ -4,11 +4,12 @@ import widgets/shortcuts { Command }
 import ./game
 import ./sound
 
-pub type Action = pause | start_over | mute | mark(position: Size)
+pub type Action = pause | start_over | hurry | mute | mark(position: Size)
 
 pub const tool_commands: List<Command<Action>> = [
   Command { id: Action.pause, label: "Pause, or carry on", keys: "p" },
   Command { id: Action.start_over, label: "Start over", keys: "r" },
+  Command { id: Action.hurry, label: "Hurry", keys: "h" },
   Command { id: Action.mute, label: "Mute", keys: "m" },
 ]
 
@@ -24,6 +25,7 @@ pub fn run(chosen: Action) {
   match chosen {
     :pause => game.toggle_pause()
     :start_over => game.start_over()
+    :hurry => game.toggle_hurry()
     :mute => sound.toggle()
     :mark(position) => game.toggle_mark(position)
   }

@@ -28,6 +28,9 @@ pub var motion = Motion(@round.press)
 var hands = Set<Hand>()
 var going: Going = :ready
 
+// This outlasts a round, but isn't saved.
+pub var is_hurried = false
+
 pub live has_cart = not @round.market.plan.cart.is_empty()
 pub live is_held = not @hands.is_empty()
 
@@ -85,6 +88,8 @@ pub fn toggle_pause() {
   if @phase == :paused { run() } else { pause() }
 }
 
+pub fn toggle_hurry() { @is_hurried = not @is_hurried }
+
 // A key that's let go in another window is never reported, and nobody there can see the cloths.
 task pause_when_away {
   // A test can only hide a tab, which sends both events, so it wouldn't miss one of them.
@@ -129,9 +134,11 @@ pub fn play_frame(elapsed_ms: Size) {
     every cue in called_for { sound.play(cue) called }
   }
 
+  // The rider and the drips keep pace with the press.
+  speed = if @phase == :running and @is_hurried and @round.can_hurry() { 2.0 } else { 1.0 }
   if @phase == :running {
     before = cues.tally(@round)
-    @round.advance(elapsed_ms, @is_held)
+    @round.advance(elapsed_ms, @is_held, is_hurried: @is_hurried)
     due = cues.since(before, @round)
     for i, cue in due {
       invariant after cues.since(_) returned _ {
@@ -142,7 +149,7 @@ pub fn play_frame(elapsed_ms: Size) {
     }
   }
 
-  @motion.follow(@round.press, @is_pedaling, F64(min(elapsed_ms, 100)) / 1000.0)
+  @motion.follow(@round.press, @is_pedaling, speed * F64(min(elapsed_ms, 100)) / 1000.0)
 }
 
 // This is a task of its own because the frame loop's proofs can't follow a write to storage.

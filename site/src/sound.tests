@@ -75,3 +75,12 @@ test "a change of layer is heard, unless the game is muted" {
   wait(2500ms)
   expect heard() == (if is_silent { [] } else { notes_of(:layer_out) + notes_of(:layer_in) })
 }
+
+test "a hurried change of layer has the same notes, at the same pitch" {
+  set_time_limit(2m)
+  tab = open_small_game()
+  helpers.pick(tab, "Second Helpings")
+  for key in ["h", "space", "1"] { tab.press(key) }
+  wait(1s)
+  expect heard() == notes_of(:layer_out) + notes_of(:layer_in)
+}

@@ -182,8 +182,9 @@ fn layout_of(tab: BrowserTab) -> Layout {
 }
 
 // Holds the pedal down at Harvest Home until all five cloths have burst. Each frame has to show a
-// press that has run ten ticks more than the last, and each cloth has to be red before it bursts.
-fn watch_five_bursts(tab: BrowserTab, frames_a_second: Int) {
+// press that has run ten beats more than the last, and each cloth has to be red before it bursts.
+fn watch_five_bursts(tab: BrowserTab, frames_a_second: Int, is_hurried: Bool = false) {
+  if is_hurried { tab.press("h") }
   tab.click("Markets")
   tab.click(css(".tile strong", text: "Harvest Home"))
 
@@ -197,7 +198,11 @@ fn watch_five_bursts(tab: BrowserTab, frames_a_second: Int) {
   var press = Press(season.plans[7].stack, 7), red_frames = [0; 5]
   while press.burst_count() < 5 {
     wait(1s / frames_a_second)
-    for _ in 0..10 { press.tick(true) }
+    for _ in 0..10 {
+      press.tick(true)
+      if is_hurried and not press.is_tearing() { press.tick(true) }
+    }
+
     expect ledger(tab)[..3] == [press.drops_in_pulp(), press.row.drops(), press.spilled]
 
     looks = looks_on(tab, layout, press)
@@ -223,6 +228,11 @@ test "each of five cloths is seen in red before it bursts, on a screen of any sh
 test "however late the frames are, a cloth is seen in red in 14 of them before it bursts" {
   set_time_limit(3m)
   watch_five_bursts(open_small_game(), each(5, 1))
+}
+
+test "in a hurry too, each of five cloths is seen in red in 14 frames before it bursts" {
+  set_time_limit(3m)
+  watch_five_bursts(open_small_game(), each(10, 1), is_hurried: true)
 }
 
 test "in any window, the tearing cloths are on the screen with nothing over them" {
