@@ -38,6 +38,7 @@ h1 {
 
 .tools { grid-area: tools; display: flex; justify-content: end; gap: 0.15rem }
 .tools button { color: var(--cream) }
+.tools .hurry[aria-pressed="true"] { background: var(--cider); color: var(--ink) }
 
 dialog { background: var(--cream); color: var(--ink) }
 dialog h2 { margin: 0; font: bold 1.6rem var(--font-heading) }
@@ -104,17 +105,23 @@ main > footer {
   box-shadow: 0 1px 0 #a9650a;
 }
 
+/* Where room is short, the title takes two lines, and then the buttons narrow to fit. */
+@media (max-width: 56rem), (height < 32rem) {
+  h1 { min-width: 5.75em; line-height: 1; white-space: normal }
+  .tools { gap: 0 }
+  .tools button { min-width: 2.2rem; padding-inline: 0.4rem }
+  .tools .icon { flex: 0 1 auto; min-width: 1.5rem; padding-inline: 0 }
+}
+
 /* On a narrow screen, the figures get rows of their own and the pedal is under a thumb. */
 @media (max-width: 56rem) and (min-height: 32rem), (max-width: 38rem) {
   main > header {
-    grid-template: "title tools" "progress progress" / 1fr auto;
+    grid-template: "title tools" "progress progress" / 1fr minmax(0, auto);
     gap: 0;
     padding: 0.3rem 0.4rem 0.2rem 0.75rem;
   }
 
   h1 { font-size: clamp(0.95rem, 4.6vw, 1.4rem) }
-  .tools { gap: 0 }
-  .tools button { min-width: 2.2rem; padding-inline: 0.4rem }
 
   main > footer {
     grid-template: "coach" 1.4rem "pedal" "ledger" / minmax(0, 1fr);
@@ -126,18 +133,21 @@ main > footer {
 
 @media (height < 32rem) and (width > 38rem) {
   main > header { gap: 0 0.5rem; padding: 0 0.4rem 0 0.75rem }
-  .tools { gap: 0 }
-  .tools button { min-width: 2.2rem; padding-inline: 0.4rem }
   main > footer { grid-template-columns: 1.3fr 10rem 1fr; gap: 1rem; padding: 0.3rem 0.75rem 0.5rem }
   h1 { font-size: 1.05rem }
   .pedal { height: 2.6rem; font-size: 1.1rem }
 }
 
+/* Here the figures can't be in the middle and leave the buttons enough room. */
+@media (height < 32rem) and (38rem < width < 48rem) {
+  main > header { grid-template-columns: 1fr auto minmax(0, auto) }
+}
+
 /* A window that's both narrow and short has no rows to spare, nor room for the title. */
 @media (max-width: 38rem) and (max-height: 28rem) {
-  main > header { grid-template: "progress tools" / 1fr auto; padding: 0 0.2rem 0 0.5rem }
+  main > header { grid-template: "progress tools" / 1fr minmax(0, auto); padding: 0 0.2rem 0 0.5rem }
   h1 { position: absolute; clip-path: inset(50%) }
-  .tools button { min-width: 2rem; width: 2rem; padding-inline: 0 }
+  .tools button { flex: 0 1 auto; min-width: 1.5rem; width: 2rem; padding-inline: 0 }
 
   main > footer {
     grid-template: "coach coach" "ledger pedal" / minmax(14.5rem, 3fr) 2fr;

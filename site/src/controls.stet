@@ -45,6 +45,14 @@ pub view Tools(on.markets, on.help) {
     />
     <Tool label="Start over" icon={icons.rotate_ccw} data-tip-keys="R" on.click={run(:start_over)}/>
     <Tool
+      label="Hurry"
+      class="hurry"
+      icon={icons.fast_forward}
+      data-tip-keys="H"
+      aria-pressed={game.is_hurried}
+      on.click={run(:hurry)}
+    />
+    <Tool
       label="Mute"
       icon={if sound.is_muted { icons.volume_x } else { icons.volume_2 }}
       data-tip-keys="M"

@@ -15,12 +15,14 @@ fn drops(tab: BrowserTab) -> List<Int> { ledger(tab)[..3] }
 
 fn clock(tab: BrowserTab) -> Text { progress(tab)[1] }
 
+fn is_on(tab: BrowserTab) -> Bool { tab.attribute("Hurry", "aria-pressed") == "true" }
+
 test "H doesn't start the clock, which then runs at twice the speed" {
   set_time_limit(2m)
   tab = open_hurried()
   tab.set_frame_rate(each(10, 20, 50))
   wait(1700ms)
-  expect clock(tab) == "37 s" and tab.is_visible("Watch Gran do it")
+  expect is_on(tab) and clock(tab) == "37 s" and tab.is_visible("Watch Gran do it")
   pedal(tab, 1s)
   wait(1s)
   expect clock(tab) == "33 s" and drops(tab) == [65_334, 9666, 0]
@@ -76,13 +78,13 @@ test "Gran is hurried too, her time is by the round's clock, and Hurry outlasts 
 
   tab.click("My turn")
   pedal(tab, 1s)
-  expect clock(tab) == "81 s"
+  expect is_on(tab) and clock(tab) == "81 s"
   tab.press("r")
   pedal(tab, 1s)
-  expect clock(tab) == "81 s"
+  expect is_on(tab) and clock(tab) == "81 s"
   pick(tab, "First Pressing")
   pedal(tab, 1s)
-  expect clock(tab) == "35 s"
+  expect is_on(tab) and clock(tab) == "35 s"
 }
 
 test "a hurried win earns its stars and is kept over a reload, but Hurry isn't" {
@@ -99,6 +101,7 @@ test "a hurried win earns its stars and is kept over a reload, but Hurry isn't" 
   expect tab.count(role(:img, "Star won")) == 3 and tab.is_visible("20.36 s")
   expect drops(tab) == [44_991, 30_000, 9]
   tab.reload()
+  expect tab.attribute("Hurry", "aria-pressed") == "false"
   tab.click("Markets")
   expect tab.texts(css(".tile small"))[0] == "20.36 s" and tab.is_visible("3 of 36 stars")
 }
@@ -163,4 +166,47 @@ test "in a hurry, a result's buttons still wait for a real second" {
     tab.press("enter")
     expect tab.is_visible("Too much on the floor") == is_shown
   }
+}
+
+test "on a phone, a tap on Hurry turns it on, and neither pedals nor starts the clock" {
+  set_time_limit(2m)
+  (width, height) = each((320, 568), (390, 760), (568, 320))
+  tab = helpers.open_on_phone(width: width, height: height)
+  tab.finger_down("Hurry", 10.0, 10.0)
+  wait(300ms)
+  expect tab.count(css(".pedal.held")) == 0
+  tab.finger_up()
+  wait(2s)
+  expect is_on(tab) and clock(tab) == "37 s" and drops(tab) == [75_000, 0, 0]
+  expect tab.is_visible("Watch Gran do it")
+  tab.tap("Hurry")
+  expect not is_on(tab)
+}
+
+test "the key and the button work wherever Mute's do, and change nothing else" {
+  set_time_limit(3m)
+  tab = open_small_game()
+  place = each("ready", "riding", "paused", "Gran's turn", "result", "dialog")
+  match place {
+    "riding" => tab.key_down("space")
+    "paused" => {
+      pedal(tab, 500ms)
+      tab.press("p")
+    }
+    "Gran's turn" => tab.click("Watch Gran do it")
+    "result" => pedal(tab, 8s)
+    "dialog" => tab.click("How to play")
+    else => {}
+  }
+
+  wait(600ms)
+  shown = tab.texts(css(".note, .coach, dd, .held, dialog h2"))
+  for key in ["h", "m"] { tab.press(key) }
+  expect tab.count(css(".tools [aria-pressed=true]")) == (if place == "dialog" { 0 } else { 2 })
+  if place != "dialog" {
+    tab.click("Hurry")
+    expect not is_on(tab)
+  }
+
+  expect tab.texts(css(".note, .coach, dd, .held, dialog h2")) == shown
 }

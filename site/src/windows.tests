@@ -53,6 +53,29 @@ test "in any window the picture has two fifths of the height, and nothing is cut
   expect misfits == []
 }
 
+// A touch screen has larger buttons than a mouse does.
+test "in any touch window, all six buttons along the top are inside it, and cover nothing" {
+  set_time_limit(5m)
+  tab = helpers.open_on_phone()
+  helpers.pick(tab, "Harvest Home")
+  var misfits = List<(Int, Int)>()
+  for width in widths[..] + [390, 641, 767, 768] {
+    for height in [170, 320, 447, 449, 511, 513, 568, 760] {
+      tab.resize(width, height)
+      tools = tab.bounding_boxes(css(".tools button"))
+      title = if width <= 608 and height <= 448 { "" } else { ", h1" }
+      parts = tools + tab.bounding_boxes(css("canvas, .progress dt, .progress dd{title}"))
+      fits = tools.size == 6
+        and tools.all(tool => tool.x + tool.width <= F64(width) and tool.width >= 24.0)
+        and parts.all(part => is_inside(part, window_of(width, height)))
+        and parts.all(part => parts.count(other => other.overlaps(part)) == 1)
+      if not fits { misfits.push((width, height)) }
+    }
+  }
+
+  expect misfits == []
+}
+
 // Whether all the parts can be seen without scrolling their card or dialog.
 fn shows(tab: BrowserTab, frame: Str, parts: Str) -> Bool {
   whole = tab.bounding_box(css(frame))
@@ -158,7 +181,7 @@ test "whatever came before, nothing lies over the cloths or the pedal while the 
   var covered = List<(Int, Int, Text)>()
   for (width, height) in [(320, 170), (360, 230), (568, 320), (390, 760)] {
     tab.resize(width, height)
-    for tool in ["Start over", "Mute", "Pause"] {
+    for tool in ["Start over", "Hurry", "Mute", "Pause"] {
       tab.press("r")
       tab.press("space")
       if tool == "Pause" { tab.hover(tool) } else { tab.click(tool) }
