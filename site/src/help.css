@@ -4,6 +4,7 @@ h2:focus { outline: none }
 h2 + p { margin-top: 0.25rem }
 ul { display: grid; gap: 0.7rem; margin: 1rem 0; padding: 0; list-style: none }
 li { display: flex; align-items: center; gap: 1rem; margin: 0 }
+.hurry { margin: 0 0 1rem }
 
 /* Each picture is a layer between its two pegs. */
 .picture {

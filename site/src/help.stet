@@ -1,4 +1,5 @@
 // How to read the stack, and the keys.
+import icons { Icon }
 import widgets/shortcuts
 import ./controls
 import ./modal { Modal }
@@ -24,6 +25,11 @@ pub view Help(on.close) {
         "The last four markets have a cart of fresh layers. As you ride, mark a layer by its button or by keys 1 to 4. Once the load is off, it's changed for the next in the cart. That takes two seconds, and spills all the juice that's left in it."
       </Sign>
     </ul>
+    <p class="hurry">
+      <Icon name={icons.fast_forward}/>
+      <strong>" Hurry"</strong>
+      ", along the top, plays a round at twice the speed, except while a cloth is red. Times go by the round's clock, so a hurried win counts like any other."
+    </p>
     <div class="keys"><shortcuts.Sheet commands={controls.tool_commands}/></div>
     <footer><button class="primary" on.click={on.close()}>"Got it"</button></footer>
   </Modal>

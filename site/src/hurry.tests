@@ -210,3 +210,12 @@ test "the key and the button work wherever Mute's do, and change nothing else" {
 
   expect tab.texts(css(".note, .coach, dd, .held, dialog h2")) == shown
 }
+
+test "the help tells of Hurry, even on a phone, which has no list of keys" {
+  set_time_limit(2m)
+  has_keys = each(true, false)
+  tab = if has_keys { open_small_game() } else { helpers.open_on_phone() }
+  tab.click("How to play")
+  expect tab.has_text(css("dialog"), "Hurry, along the top, plays a round at twice the speed")
+  expect tab.is_visible("H") == has_keys
+}
