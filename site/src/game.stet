@@ -127,6 +127,7 @@ pub fn play_frame(elapsed_ms: Size) {
   // A late frame is never made up for, and the round is told no more time than has passed.
   claim Round.advance.calls.size <= 1
   claim before Round.advance(_, played_ms) { played_ms <= elapsed_ms }
+  claim before Round.advance(_, _, _, hurries) { hurries == old @is_hurried }
 
   // Each move of the round is listened to, and every sound that it calls for is played.
   claim after Round.advance(_) returned _ { cues.since called }

@@ -104,6 +104,31 @@ pub fn Round.toggle_mark(edit self, position: Size) {
 // The real time that the round has been given so far, if it has never been hurried.
 pub spec fn Round.played_ms(self) -> Int { @ticks * 10 + @spare_ms }
 
+// The round after some more ticks by its own clock. Real time, frames and Hurry don't come into it.
+spec fn Round.after_ticks(self, count: Int, is_button_held: Bool) -> Round {
+  decreases count
+
+  if count <= 0 { return self }
+  @after_ticks(count - 1, is_button_held).after_tick(is_button_held)
+}
+
+// This is only for `after_ticks`, since a spec function can't call `step` itself.
+fn Round.after_tick(self, is_button_held: Bool) -> Round {
+  var round = self
+  if round.outcome() is none { round.step(is_button_held) }
+  round
+}
+
+// It makes no difference where one frame ends and the next begins.
+pub proof fn frames_add_up(round: Round, first: Size, second: Size, is_button_held: Bool) {
+  claim identical(
+    round.after_ticks(first, is_button_held).after_ticks(second, is_button_held),
+    round.after_ticks(first + second, is_button_held),
+  )
+
+  if second > 0 { frames_add_up(round, first, second - 1, is_button_held) }
+}
+
 // A red cloth is a warning, and the player needs real time to see it and let go.
 pub fn Round.can_hurry(self) -> Bool { @outcome() is none and not @press.is_tearing() }
 
@@ -117,6 +142,25 @@ pub fn Round.advance(edit self, elapsed_ms: Size, is_button_held: Bool, is_hurri
   claim if not is_hurried { @played_ms() - old @played_ms() <= elapsed_ms }
   claim if not is_hurried and @outcome() is none {
     @played_ms() - old @played_ms() == min(elapsed_ms, 100)
+  }
+
+  // Hurry never slows the round, and at most doubles its speed. No time is lost or gained by
+  // turning it on or off.
+  spec beats = (old @spare_ms + min(elapsed_ms, 100)) / 10
+  claim beats * 10 + @spare_ms - old @spare_ms == min(elapsed_ms, 100)
+  claim @ticks - old @ticks <= 2 * beats
+  claim if @outcome() is none { @ticks - old @ticks >= beats }
+
+  // Hurry changes how many ticks are played, and nothing about them.
+  spec start = Round { ..old self, spare_ms: 0 }
+  claim identical(
+    Round { ..self, spare_ms: 0 },
+    start.after_ticks(@ticks - old @ticks, is_button_held),
+  )
+
+  // Nothing shortens a warning. Each tick of a cloth's count takes 10 ms of real time.
+  claim every i, layer in @press.layers {
+    layer.cloth.ticks_over - (old @press.layers)[i].cloth.ticks_over <= beats
   }
 
   claim every i, layer in @press.layers {
@@ -149,11 +193,17 @@ pub fn Round.advance(edit self, elapsed_ms: Size, is_button_held: Bool, is_hurri
   claim if old @outcome() is not none { identical(@press, old @press) and @ticks == old @ticks }
 
   due_ms = @spare_ms + min(elapsed_ms, most_beats_a_frame * tick_ms)
-  @spare_ms = due_ms % tick_ms
-  for _ in 0..min(due_ms / tick_ms, most_beats_a_frame) {
-    // The proof is found without this, but takes most of a minute.
+
+  // No tick can depend on what's left over, since that's put back only at the end.
+  @spare_ms = 0
+  for beat in 0..min(due_ms / tick_ms, most_beats_a_frame) {
+    invariant beat <= @ticks - old @ticks <= (if is_hurried { 2 * beat } else { beat })
+    invariant @spare_ms == 0
+    invariant identical(self, start.after_ticks(@ticks - old @ticks, is_button_held))
+
+    // A beat adds at most one to a cloth's count, even if it has two ticks.
     invariant every i, layer in @press.layers {
-      layer.cloth.ticks_over - (old @press.layers)[i].cloth.ticks_over <= @ticks - old @ticks
+      layer.cloth.ticks_over - (old @press.layers)[i].cloth.ticks_over <= beat
     }
 
     // The player makes no new mark in the middle of a frame.
@@ -165,15 +215,41 @@ pub fn Round.advance(edit self, elapsed_ms: Size, is_button_held: Bool, is_hurri
           or @press.change?.position == old @press.change?.position)
     }
 
-    if @outcome() is not none { return }
+    if @outcome() is not none { break }
     @step(is_button_held)
+    prove identical(self, start.after_ticks(@ticks - old @ticks, is_button_held))
     if is_hurried and @can_hurry() { @step(is_button_held) }
   }
+
+  @spare_ms = due_ms % tick_ms
 }
 
 // Plays one tick, which is the same in a hurry as at any other time.
 fn Round.step(edit self, is_button_held: Bool) {
   require @outcome() is none
+
+  claim @ticks == old @ticks + 1 and @spare_ms == old @spare_ms and @rider == old @rider
+  claim @press.starting_drops == old @press.starting_drops
+  claim if old @lost_at is not none { @lost_at == old @lost_at }
+  claim @press.layers.size == old @press.layers.size
+  claim every i, layer in @press.layers {
+    layer.cloth.ticks_over <= (old @press.layers)[i].cloth.ticks_over + 1
+  }
+
+  // This is why a beat's second tick can start a warning, but never adds to one.
+  claim every i, layer in @press.layers {
+    if not old @press.is_tearing() and not (old @press.layers)[i].cloth.is_burst() {
+      layer.cloth.ticks_over <= 1
+    }
+  }
+
+  claim if @rider == :player {
+    (@press.mark is none or @press.mark == old @press.mark)
+      and (old @press.mark is not none or @press.cart == old @press.cart)
+      and (@press.change is none
+        or @press.change?.position == old @press.mark
+        or @press.change?.position == old @press.change?.position)
+  }
 
   @begin_change()
   @tick(is_button_held)
