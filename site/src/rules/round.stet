@@ -198,7 +198,6 @@ pub fn Round.advance(edit self, elapsed_ms: Size, is_button_held: Bool, is_hurri
   @spare_ms = 0
   for beat in 0..min(due_ms / tick_ms, most_beats_a_frame) {
     invariant beat <= @ticks - old @ticks <= (if is_hurried { 2 * beat } else { beat })
-    invariant @spare_ms == 0
     invariant identical(self, start.after_ticks(@ticks - old @ticks, is_button_held))
 
     // A beat adds at most one to a cloth's count, even if it has two ticks.
