@@ -61,3 +61,70 @@ panic was found.
 - Double clicks on "Try again" and "Watch Gran do it" in four windows, a capital H, and keys pressed
   after the button with the focus was disabled.
 - The cart, the layers' buttons, the top and the footer in 98 touch windows.
+
+## 2027-01-09, a second look (8ce39d3)
+
+Two more bugs, both in what the page tells the player. The code is as it was, so the three above are
+still open. No wrong count of drops, wrong result, lost save or panic was found.
+
+### Bugs, worst first
+
+**4. A player who loses by throwing out full layers is never told so, and may be told to change
+more.**
+
+- Input: at Second Helpings, tap Space to start the clock. Press 1, wait for that change to end, and
+  press 2. That spills 50,000 drops. Then hold for 2.3 s and rest for 2 s, by the round's clock,
+  until the market opens. No cloth bursts.
+- Right answer: the lesson tells of the waste. README.md says that it "tells of a layer that was
+  thrown out too soon", and the game has a sentence for it: "What's left in a layer is spilled when
+  it's changed. Press it drier first."
+- What it did: with 6 of 8 bottles, it said "Tired pulp gives little. Change it for a fresh layer."
+  With layer 3 thrown out as well, and 75,000 spilled, it said "Push until the edges go dark, and
+  rest until they fade. Both halves count."
+- The right sentence appeared in none of seven such rounds, over all four markets with a cart. In
+  one, layers 3, 1 and 4 went at the start of Barrow Fair, which left 84,000 drops for an order of
+  80,000, and so made it impossible.
+
+**5. In a high-contrast theme, the list of markets shows three stars at markets that have none.**
+
+- Input: with nothing saved, turn on forced colors, as Windows' contrast themes do, and open
+  Markets. This was emulated in Chromium, in a light theme and a dark one.
+- Right answer: a star that's been won looks different from one that hasn't, as it does on a
+  result's card in the same themes. Every market's name can be read.
+- What it did: under "0 of 36 stars", each of the other eleven markets showed three solid stars, in
+  the same color as its name. In the light theme, the current market's name was white on cream, and
+  all but invisible.
+
+### For the owner to decide
+
+- README.md says that throwing out too much loses the round two seconds later. Without a burst, no
+  market allows that. The worst choice of full layers leaves 100,000, 84,000, 98,000 and 90,000
+  drops at the four markets, each for an order of 80,000. So such a round always runs to the opening.
+- A player who taps once at Second Helpings and then waits is also told "Tired pulp gives little",
+  beside four layers at 100%.
+- A steady load of 15.5% to 19% fills First Pressing for two stars, in as little as 32.40 s.
+  README.md says that no steady load that was tried fills an order, and its test goes in steps of
+  10%. This took a rider who decides at every tick, and none of 99 fixed rates of tapping did it.
+- The keys go by the character that's typed. With a Russian layout H and P do nothing, and with a
+  French one the top row marks a layer only with Shift. The buttons still work.
+- Enter stops working the pedal after a pause by P, or a click on Hurry, since the focus has moved.
+  After that click it switches Hurry. Space is unaffected.
+- If the right mouse button goes down during a push, the pedal stays down until both are let go.
+
+### Tried, and found right
+
+These were on the built site in Chromium, but for the last, which was on the rules alone.
+
+- The ticket's cases 3 and 4 in real time, which gave their drops exactly, and case 6's pause and
+  clock.
+- Seven minutes of random keys, markets and window sizes, with the processor slowed by up to 20
+  times. The drops added up in each of 10,911 frames. Each of 79 bursts followed at least 1.44 real
+  seconds of "LET GO!" on its own layer, and no Web Audio note began while the game was muted.
+- Double clicks or taps on "Next market", Markets, How to play, Surprise mix and all twelve tiles,
+  in seven windows.
+- Enter repeating while a dialog opens, Space held while the buttons along the top are clicked, a
+  canceled touch, and a phone turned in the middle of a push.
+- A browser that refuses all storage, where the game plays and a win's card says that it wasn't
+  saved. Dark mode. Text of 20 and 24 pixels, where the buttons along the top still fit in 320.
+- Steady loads in steps of 1% at the other eleven markets, and of 5% from 20% up at 150 surprise
+  mixes. None filled an order.
