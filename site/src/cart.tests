@@ -257,3 +257,27 @@ test "Gran marks and changes a layer in her demonstration" {
   expect coach_says(tab) == "Changing layer 3 for a fresh Russet."
     and cart(tab) == ["Crab", "Russet"]
 }
+
+test "with every cloth burst, the coach asks for a change until there's a whole one again" {
+  set_time_limit(2m)
+  tab = open_at("Second Helpings")
+  pedal(tab, 4300ms)
+  wait(3s)
+  expect coach_says(tab) == "Every cloth has burst. Change a layer for a fresh one."
+  tab.key_down("space")
+  wait(2s)
+  expect coach_says(tab) == "Every cloth has burst. Change a layer for a fresh one."
+  expect drops(tab)[1..] == [15_884, 21_280]
+  tab.key_up("space")
+  press_after(tab, 1700ms, "1")
+  wait(500ms)
+  expect coach_says(tab) == "Changing layer 1 for a fresh Pippin."
+  wait(2500ms)
+  expect coach_says(tab) == "The pulp has opened up. Pedal!" and drops(tab)[2] == 43_874
+
+  // With no cart, there's nothing to change a layer for.
+  pick(tab, "First Pressing")
+  pedal(tab, 4300ms)
+  wait(200ms)
+  expect coach_says(tab) == "Too little is left to fill the row."
+}
