@@ -4,6 +4,19 @@ import ./rules/gran { Reading }
 import ./rules/press { Press }
 
 pub fn remark(press: Press, is_pedaling: Bool) -> Text {
+  // With no whole cloth, pedaling can only spill. So all that's said then is that the order is
+  // lost, or how to get a fresh layer.
+  spec is_all_burst = every layer in press.layers { layer.cloth.is_burst() }
+  claim if is_all_burst {
+    result == "Too little is left to fill the row."
+      or result.starts_with("Layer ")
+      or result.starts_with("Every cloth has burst.")
+  }
+
+  // The bursts are told of whenever nothing else comes first, and never while a cloth is whole.
+  claim (result == "Every cloth has burst. Change a layer for a fresh one.")
+    == (is_all_burst and press.is_order_in_reach() and press.change is none and press.mark is none)
+
   if press.layers.first_where(layer => layer.cloth.is_tearing()) is some(layer) {
     return "Let go! The {names.apple(layer.pulp.apple)} cloth is over its limit."
   }
