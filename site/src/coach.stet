@@ -36,6 +36,7 @@ pub fn remark(press: Press, is_pedaling: Bool) -> Text {
 }
 
 table on_reading(reading: Reading, is_pedaling: Bool) -> Str {
+  :all_burst  | _     => "Every cloth has burst. Change a layer for a fresh one."
   :near_limit | true  => "Easy now. That's nearly at the pegs."
   :sealed     | true  => "The edges are packed tight, and the juice is trapped."
   _           | true  => "Squeezing. Watch the bulge."

@@ -50,3 +50,13 @@ test "the coach tells of a mark and a change, but a red cloth comes first" {
   press.toggle_mark(0)
   expect remark(press, false) == "Changing layer 2. Layer 1 is marked to go next."
 }
+
+test "with every cloth burst, a mark and then a change still come first" {
+  var press = Press([Recipe { apple: :pippin }], 2, cart: [Recipe { apple: :russet }])
+  while press.burst_count() == 0 { press.tick(true) }
+  expect remark(press, each(true, false)).starts_with("Every cloth has burst.")
+  press.toggle_mark(0)
+  expect remark(press, true) == "Layer 1 is marked. Rest, and it will be changed."
+  while not press.begin_change() { press.tick(false) }
+  expect remark(press, true) == "Changing layer 1 for a fresh Russet."
+}

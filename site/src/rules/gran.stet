@@ -14,22 +14,23 @@ const worrying_strain = 85
 const spent = percent(full, 50)
 
 // What the stack is telling whoever looks at it.
-pub type Reading = near_limit | sealed | recovering | open
+pub type Reading = all_burst | near_limit | sealed | recovering | open
 
 pub fn read_stack(press: Press) -> Reading {
   whole = press.layers.filter(layer => not layer.cloth.is_burst())
+  if whole.is_empty() { return :all_burst }
   if whole.any(it => it.cloth.strain >= percent(it.cloth.weave.limit, worrying_strain)) {
     return :near_limit
   }
 
-  seal = whole.sum(layer => layer.pulp.seal()) / max(whole.size, 1)
+  seal = whole.sum(layer => layer.pulp.seal()) / whole.size
   if seal >= tight { :sealed } else if seal > loose { :recovering } else { :open }
 }
 
 // Whether Gran wants to pedal in the next tick.
 pub fn pedals(press: Press, was_pedaling: Bool) -> Bool {
   match read_stack(press) {
-    :near_limit | :sealed => false
+    :all_burst | :near_limit | :sealed => false
     :recovering => was_pedaling
     :open => was_pedaling or press.load == 0
   }
