@@ -180,3 +180,47 @@ test "the lesson tells of an unused cart, a layer that went too soon, or a burst
   expect lesson_after(0, [0], stack_size: 1).starts_with("What's left in a layer is spilled")
   expect lesson_after(430, [100], stack_size: 1).starts_with("A cloth bursts after")
 }
+
+// Plays Second Helpings to its end, after one tap. The player keeps up a rhythm from
+// `first_stroke`, and marks layers by their numbers. Returns the drops that were bottled and
+// spilled, and the lesson.
+fn lose_with(marks: [(Int, Size)], first_stroke: Int) -> (Int, Int, Text) {
+  var round = Round(Market(season.plans[8]), :player)
+  while round.outcome() is none {
+    for (tick, number) in marks {
+      if tick == round.ticks { round.toggle_mark(number - 1) }
+    }
+
+    is_stroke = round.ticks >= first_stroke and (round.ticks - first_stroke) % 430 < 230
+    round.advance(100, round.ticks < 10 or is_stroke)
+  }
+
+  (round.press.row.drops(), round.press.spilled, lesson(round))
+}
+
+const on_waste = "What's left in a layer is spilled when it's changed. Press it drier first."
+const on_tired_pulp = "Tired pulp gives little. Change it for a fresh layer."
+const on_rhythm = "Push until the edges go dark, and rest until they fade. Both halves count."
+
+expect lose_with([(50, 1), (300, 2)], 500) == (67_636, 49_966, on_waste)
+expect lose_with([(50, 1), (300, 2), (550, 3)], 800) == (66_732, 74_949, on_waste)
+expect lose_with([], 9000) == (68, 0, on_rhythm)
+
+// The layer goes with 52% of its juice left, and then with 49%.
+expect lose_with([(2900, 1)], 0) == (77_821, 13_073, on_waste)
+expect lose_with([(3300, 1)], 0) == (78_107, 12_276, on_tired_pulp)
+
+test "a player who throws out two full layers and loses is told to press them drier" {
+  set_time_limit(3m)
+  tab = open_small_game()
+  helpers.pick(tab, "Second Helpings")
+  pedal(tab, 100ms)
+  for (delay, key) in [(400ms, "1"), (2500ms, "2")] {
+    wait(delay)
+    tab.press(key)
+  }
+
+  wait(2s)
+  play_round(tab, 2300ms, 2s)
+  expect ledger(tab)[1..3] == [67_636, 49_966] and tab.texts(css(".lesson")) == [on_waste]
+}
