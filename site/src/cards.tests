@@ -1,5 +1,7 @@
+import random
 import test_tabs { BrowserTab, css, role, wait }
 import ./helpers { ledger, open_small_game, pedal, play_round, progress }
+import ./rules/layer { Layer }
 import ./rules/market { Market }
 import ./rules/press { Press }
 
@@ -223,4 +225,40 @@ test "a player who throws out two full layers and loses is told to press them dr
   wait(2s)
   play_round(tab, 2300ms, 2s)
   expect ledger(tab)[1..3] == [67_636, 49_966] and tab.texts(css(".lesson")) == [on_waste]
+}
+
+fn has_half_left(layer: Layer) -> Bool { 2 * layer.pulp.drops() >= 5 * layer.pulp.apple.juice }
+
+// This watches the stack for itself, and doesn't go by the round's log.
+test "at any market with a cart, the lesson is true to what the player did" (seed: u32) {
+  set_time_limit(2m)
+  var rng = random.new(seed)
+  var round = Round(Market(season.plans[8 + rng.below(4)]), :player)
+  (on, off) = (rng.below(360), 100 + rng.below(200))
+  marks = List.filled_by(rng.below(5), _ => rng.below(round.market.opening_tick))
+
+  var has_burst = false, has_wasted = false
+  while round.outcome() is none {
+    if marks.has(round.ticks) { round.toggle_mark(rng.below(4)) }
+    is_marked_wet = round.press.mark is some(mark) and has_half_left(round.press.layers[mark])
+    cart_size = round.press.cart.size
+    round.advance(10, round.ticks % (on + off) < on)
+    if round.press.cart.size < cart_size and is_marked_wet { has_wasted = true }
+    if round.press.burst_count() > 0 { has_burst = true }
+  }
+
+  said = lesson(round)
+  is_cloudy = round.press.row.bottles.any(bottle => not bottle.is_clear())
+  can_change_tired = not round.press.cart.is_empty() and not round.press.layers.all(has_half_left)
+  if round.stars() >= 2 {
+    expect said.contains(if round.stars() == 3 { "Gran pretends" } else { "Clear as a bell" })
+  } else if has_burst {
+    expect said.starts_with("A cloth bursts")
+  } else if round.stars() == 0 and has_wasted {
+    expect said == on_waste
+  } else if is_cloudy {
+    expect said.starts_with("A red cloth")
+  } else {
+    expect said == (if can_change_tired { on_tired_pulp } else { on_rhythm })
+  }
 }
