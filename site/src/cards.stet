@@ -166,7 +166,8 @@ fn lesson(round: Round) -> Str {
     return "A cloth bursts after a second and a half in the red. Let go sooner."
   }
 
-  if round.outcome() == :spilled_too_much {
+  has_wasted = round.log.changes.any(change => not change.was_tired)
+  if round.outcome() == :spilled_too_much or (round.stars() == 0 and has_wasted) {
     return "What's left in a layer is spilled when it's changed. Press it drier first."
   }
 
@@ -174,7 +175,7 @@ fn lesson(round: Round) -> Str {
     return "A red cloth lets pulp into the bottle. Stop just short of the pegs."
   }
 
-  if not round.press.cart.is_empty() {
+  if not round.press.cart.is_empty() and round.press.layers.any(layer => layer.pulp.is_tired()) {
     return "Tired pulp gives little. Change it for a fresh layer."
   }
 

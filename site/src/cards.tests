@@ -177,8 +177,8 @@ fn lesson_after(pedaling_ticks: Int, mark_ticks: [Int], stack_size: Int = 4) -> 
   lesson(round)
 }
 
-test "the lesson tells of an unused cart, a layer that went too soon, or a burst that was changed" {
-  expect lesson_after(100, []).starts_with("Tired pulp gives little.")
+test "the lesson tells of too little pedaling, a layer that went too soon, or a changed burst" {
+  expect lesson_after(100, []) == on_rhythm
   expect lesson_after(0, [0], stack_size: 1).starts_with("What's left in a layer is spilled")
   expect lesson_after(430, [100], stack_size: 1).starts_with("A cloth bursts after")
 }

@@ -10,9 +10,6 @@ const loose = percent(full, 4)
 // She also stops when a cloth is at this percentage of its limit.
 const worrying_strain = 85
 
-// She gives up on a layer that has less than this share of its juice left.
-const spent = percent(full, 50)
-
 // What the stack is telling whoever looks at it.
 pub type Reading = all_burst | near_limit | sealed | recovering | open
 
@@ -46,9 +43,8 @@ pub fn ride(edit press: Press, was_pedaling: Bool) -> Bool {
   is_pedaling
 }
 
-// The driest layer if it's spent, or the upper one of two that tie.
+// The driest layer if it's tired, or the upper one of two that tie.
 fn layer_to_give_up(press: Press) -> Size? {
   least = try press.layers.map(layer => layer.pulp.wetness()).min()
-  if least >= spent { return none }
-  press.layers.find_where(layer => layer.pulp.wetness() == least)
+  press.layers.find_where(layer => layer.pulp.wetness() == least and layer.pulp.is_tired())
 }

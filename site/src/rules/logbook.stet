@@ -6,7 +6,7 @@ pub const ticks_per_entry = 10
 pub data Entry { tick: Size, bottled: Int, is_pedaling: Bool }
 
 // `tick` is when the change began.
-pub data ChangeEntry { tick: Size, position: Size, was_burst: Bool }
+pub data ChangeEntry { tick: Size, position: Size, was_burst: Bool, was_tired: Bool }
 
 pub data Logbook { entries: List<Entry> = [], changes: List<ChangeEntry> = [] }
 
@@ -17,8 +17,8 @@ pub fn Logbook.note(edit self, tick: Size, press: Press, is_pedaling: Bool) {
 }
 
 pub fn Logbook.note_change(edit self, tick: Size, change: Change) {
-  was_burst = change.spent.cloth.is_burst()
-  @changes.push(ChangeEntry { tick, position: change.position, was_burst })
+  (was_burst, was_tired) = (change.spent.cloth.is_burst(), change.spent.pulp.is_tired())
+  @changes.push(ChangeEntry { tick, position: change.position, was_burst, was_tired })
 }
 
 // The drops that had been bottled by each tick, from the start to a finish.

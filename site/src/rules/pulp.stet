@@ -38,6 +38,13 @@ pub fn Pulp.drops(self) -> Int { @rings.sum(ring => ring.drops) }
 // How much of its juice the pulp still has.
 pub fn Pulp.wetness(self) -> Int { @drops() * full / (ring_count * @apple.juice) }
 
+// Whether the pulp has given so much that a fresh layer is worth its spill.
+pub fn Pulp.is_tired(self) -> Bool {
+  claim result == (2 * @drops() < 5 * @apple.juice)
+
+  @wetness() < percent(full, 50)
+}
+
 // How tightly the outermost ring is packed.
 pub fn Pulp.seal(self) -> Level { @rings[rim].packing }
 
