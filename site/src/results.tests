@@ -276,3 +276,17 @@ test "the buttons along the top, and those on every other card, work at once" {
   tab.press("enter")
   expect heading(tab) == ["First Pressing"]
 }
+
+test "a second finger's press also counts by when it began" {
+  set_time_limit(2m)
+  tab = open_on_phone()
+  burst_the_cloths(tab)
+  tab.finger_down("Hold to pedal", 20.0, 20.0, finger: 2)
+  wait(999ms)
+  Hand.finger.go_down(tab, "Try again")
+  wait(1s)
+  Hand.finger.come_up(tab)
+  expect has_result(tab)
+  Hand.finger.press(tab, "Try again")
+  expect heading(tab) == ["First Pressing"]
+}
