@@ -42,6 +42,7 @@ tested claim @sheet is none or game.phase != :running
 
 fn open(which: Sheet) {
   game.pause()
+  clicks.forget_presses()
   @sheet = which
 }
 

@@ -1,6 +1,7 @@
 // The cards that lie over the picture before and after a round.
 import browser
 import icons { Icon }
+import ./button { Button }
 import ./chart { PaceChart }
 import ./clicks
 import ./game
@@ -41,7 +42,7 @@ view Briefing() {
     </p>
     <p>{@market.plan.advice}</p>
     <footer>
-      <button on.click={game.watch_gran()}><Icon name={icons.glasses}/>"Watch Gran do it"</button>
+      <Button on.press={game.watch_gran()}><Icon name={icons.glasses}/>"Watch Gran do it"</Button>
     </footer>
   </section>
 }
@@ -52,7 +53,7 @@ view Paused() {
     <h2>"Paused"</h2>
     <p>"The press and the clock are both standing still."</p>
     <footer>
-      <button class="primary" autofocus on.click={game.toggle_pause()}>"Carry on"</button>
+      <Button class="primary" autofocus on.press={game.toggle_pause()}>"Carry on"</Button>
     </footer>
   </section>
 }
@@ -73,7 +74,7 @@ view Demonstration() {
       </h2>
     }
     <footer>
-      <button class="primary" autofocus on.click={game.start_over()}>"My turn"</button>
+      <Button class="primary" autofocus on.press={game.start_over()}>"My turn"</Button>
     </footer>
   </section>
 }
@@ -105,6 +106,7 @@ view Results(outcome: Outcome) {
   </section>
 }
 
+// These aren't `Button`s, since the claim would then cover every other one's handler too.
 view ResultButtons(is_won: Bool) {
   // No button here takes the result away for a press that began before it had shown for a second.
   claim before game.set_up(_, _) {
@@ -133,6 +135,7 @@ view ResultButtons(is_won: Bool) {
         autofocus
         aria-disabled={@is_waiting}
         on.click={if counts(event) { game.go_to_next() }}
+        on.pointerup={if clicks.ends_tap(event) and counts(event) { game.go_to_next() }}
       >
         if game.next_stop is none { "Surprise mix" } else { "Next market" }
       </button>
@@ -142,6 +145,7 @@ view ResultButtons(is_won: Bool) {
       autofocus={not is_won}
       aria-disabled={@is_waiting}
       on.click={if counts(event) { game.start_over() }}
+      on.pointerup={if clicks.ends_tap(event) and counts(event) { game.start_over() }}
     >
       "Try again"
     </button>

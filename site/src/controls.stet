@@ -1,6 +1,7 @@
 // The buttons along the top, and the keys for those and for the layers' buttons.
 import icons { Icon }
 import widgets/shortcuts { Command }
+import ./button { Button }
 import ./game
 import ./sound
 
@@ -33,36 +34,45 @@ pub fn run(chosen: Action) {
 
 pub view Tools(on.markets, on.help) {
   <div class="tools">
-    <button class="ghost" aria-label="Markets" on.click={on.markets()}>
+    <Button class="ghost" aria-label="Markets" on.press={on.markets()}>
       <Icon name={icons.store}/><span class="wide-only">"Markets"</span>
-    </button>
+    </Button>
     <Tool
       label="Pause"
       icon={icons.pause}
       data-tip-keys="P"
-      disabled={game.phase != :running}
-      on.click={run(:pause)}
+      is_disabled={game.phase != :running}
+      on.press={run(:pause)}
     />
-    <Tool label="Start over" icon={icons.rotate_ccw} data-tip-keys="R" on.click={run(:start_over)}/>
+    <Tool label="Start over" icon={icons.rotate_ccw} data-tip-keys="R" on.press={run(:start_over)}/>
     <Tool
       label="Hurry"
       class="hurry"
       icon={icons.fast_forward}
       data-tip-keys="H"
       aria-pressed={game.is_hurried}
-      on.click={run(:hurry)}
+      on.press={run(:hurry)}
     />
     <Tool
       label="Mute"
       icon={if sound.is_muted { icons.volume_x } else { icons.volume_2 }}
       data-tip-keys="M"
       aria-pressed={sound.is_muted}
-      on.click={run(:mute)}
+      on.press={run(:mute)}
     />
-    <Tool label="How to play" icon={icons.circle_help} on.click={on.help()}/>
+    <Tool label="How to play" icon={icons.circle_help} on.press={on.help()}/>
   </div>
 }
 
-view Tool(label: Str, icon: icons.Drawing, ...button) {
-  <button class="ghost icon" aria-label={label} data-tip={label} ...><Icon name={icon}/></button>
+view Tool(label: Str, icon: icons.Drawing, on.press, is_disabled: Bool = false, ...button) {
+  <Button
+    class="ghost icon"
+    aria-label={label}
+    data-tip={label}
+    is_disabled={is_disabled}
+    on.press={on.press()}
+    ...
+  >
+    <Icon name={icon}/>
+  </Button>
 }

@@ -1,6 +1,7 @@
 // How to read the stack, and the keys.
 import icons { Icon }
 import widgets/shortcuts
+import ./button { Button }
 import ./controls
 import ./modal { Modal }
 
@@ -31,7 +32,7 @@ pub view Help(on.close) {
       ", along the top, plays a round at twice the speed, except while a cloth is red. Times go by the round's clock, so a hurried win counts like any other."
     </p>
     <div class="keys"><shortcuts.Sheet commands={controls.tool_commands}/></div>
-    <footer><button class="primary" on.click={on.close()}>"Got it"</button></footer>
+    <footer><Button class="primary" on.press={on.close()}>"Got it"</Button></footer>
   </Modal>
 }
 

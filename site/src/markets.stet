@@ -1,5 +1,6 @@
 // The list of markets, with the player's best at each.
 import icons { Icon }
+import ./button { Button }
 import ./game
 import ./modal { Modal }
 import ./names
@@ -29,15 +30,15 @@ pub view Markets(on.close) {
       }
     </ol>
     <footer>
-      <button
-        on.click={
+      <Button
+        on.press={
           game.go_to_surprise()
           on.close()
         }
       >
         <Icon name={icons.dices}/>"Surprise mix"
-      </button>
-      <button on.click={on.close()}>"Close"</button>
+      </Button>
+      <Button on.press={on.close()}>"Close"</Button>
     </footer>
   </Modal>
 }
@@ -45,7 +46,7 @@ pub view Markets(on.close) {
 view Tile(plan: Plan, is_current: Bool, on.pick) {
   live stars = game.records.stars_at(plan.name)
 
-  <button class="plain tile" aria-current={is_current} autofocus={is_current} on.click={on.pick()}>
+  <Button class="plain tile" aria-current={is_current} autofocus={is_current} on.press={on.pick()}>
     <span class="layers" aria-hidden="true">
       for i, recipe in plan.stack key i { <span class="apple-{recipe.apple.name}"></span> }
     </span>
@@ -60,5 +61,5 @@ view Tile(plan: Plan, is_current: Bool, on.pick) {
         "Not filled yet"
       }
     </small>
-  </button>
+  </Button>
 }

@@ -8,7 +8,12 @@ pub view Modal(on.close, children: view(), ...dialog) {
   <dialog.Dialog
     on.close={on.close()}
     on.keydown={if event.key == " " and event.repeat { event.prevent_default() }}
-    on.pointerdown={clicks.note(event)}
+    on.pointerdown={
+      clicks.note(event)
+      clicks.begin_press(event)
+    }
+    on.pointerup={clicks.end_press(event)}
+    on.pointercancel={clicks.end_press(event)}
     ...
   >
     children()
