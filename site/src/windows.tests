@@ -1,6 +1,7 @@
 // How the page fits windows of every size.
 import test_tabs { BoundingBox, BrowserTab, css, wait }
 import ./helpers { open_game, pedal }
+import ./rules/season
 import ./scene/layout { Layout }
 import ./scene/paint { at }
 
@@ -119,6 +120,43 @@ test "from 270 pixels high, a card's heading, stars and buttons are seen without
   }
 
   expect misfits == []
+}
+
+fn open_with(is_touch: Bool, width: Int, height: Int) -> BrowserTab {
+  tab = if is_touch { helpers.open_on_phone() } else { open_game() }
+  tab.resize(width, height)
+  tab
+}
+
+test "in windows of ordinary height, a lost round's card opens with all of it in sight" {
+  set_time_limit(3m)
+  (is_touch, width, height) = each(
+    (false, 683, 657),
+    (false, 800, 660),
+    (false, 844, 657),
+    (true, 568, 667),
+    (true, 844, 667),
+    (true, 1024, 553),
+  )
+
+  // The round is quicker to draw in a small window, which is only enlarged for its last second.
+  tab = open_with(is_touch, 320, 320)
+  pedal(tab, 1s)
+  wait(35s)
+  tab.resize(width, height)
+  wait(1200ms)
+  expect tab.is_visible("The market opened without you")
+  expect shows(tab, ".results", "h2, li, .lesson, button")
+}
+
+test "on a small touch screen on its side, each order shows its market and Gran's button" {
+  set_time_limit(3m)
+  tab = open_with(true, 568, 320)
+  for plan in season.plans {
+    helpers.pick(tab, plan.name)
+    wait(600ms)
+    expect tab.texts(css(".note h2")) == [plan.name] and shows(tab, ".note", "h2, button")
+  }
 }
 
 test "a dialog opens at its heading, even if it has to be scrolled" {
