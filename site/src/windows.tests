@@ -159,6 +159,55 @@ test "on a small touch screen on its side, each order shows its market and Gran'
   }
 }
 
+// Whether the wheel moves what's in the card, either way.
+fn card_scrolls(tab: BrowserTab) -> Bool {
+  places = [-500.0, 500.0].map(turn => {
+    tab.scroll_by(css(".note"), 0.0, turn)
+    tab.bounding_box(css(".note h2"))
+  })
+
+  places[0] != places[1]
+}
+
+test "from 320 by 320 up, each card shows its heading and buttons, and a result doesn't scroll" {
+  set_time_limit(10m)
+  tab = open_with(each(false, true), 320, 320)
+
+  // These have the longest words of their kinds.
+  card = each("too late", "unsaved win", "order", "paused", "Gran's")
+  match card {
+    "too late" => helpers.play_round(tab, 100ms, 37s)
+    "unsaved win" => {
+      tab.set_storage_full(true)
+      helpers.play_round(tab, 3400ms, 2500ms)
+    }
+    "order" => helpers.pick(tab, "Second Helpings")
+    "paused" => {
+      pedal(tab, 1s)
+      tab.click("Pause")
+    }
+    else => {
+      tab.click("Watch Gran do it")
+      wait(23s)
+    }
+  }
+
+  // Most of these heights leave the picture just tall enough for a roomier style of card.
+  var misfits = List<(Int, Int)>()
+  is_result = tab.count(css(".results")) == 1
+  for width in [320, 427, 568, 609, 844, 897, 1280] {
+    for height in [320, 414, 429, 449, 511, 512, 554, 569, 650, 665, 714, 729, 778, 793] {
+      tab.resize(width, height)
+      fits = shows(tab, ".stage", ".note")
+        and shows(tab, ".note", "h2, li, .lesson, figure, button")
+        and not (is_result and card_scrolls(tab))
+      if not fits { misfits.push((width, height)) }
+    }
+  }
+
+  expect misfits == []
+}
+
 test "a dialog opens at its heading, even if it has to be scrolled" {
   set_time_limit(2m)
   tab = open_game()
