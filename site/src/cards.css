@@ -28,7 +28,14 @@ footer { display: flex; flex-wrap: wrap; gap: 0.5rem; margin-top: 0.8rem }
 .unsaved { color: #a5301a; font-weight: 700 }
 .lesson { font: italic 1.05rem / 1.3 var(--font-heading) }
 
-ul { margin: 0.6rem 0; padding: 0; list-style: none }
+/* A result never has to be scrolled for want of a little room, since its chart gets flatter. */
+.results {
+  display: flex;
+  flex-direction: column;
+  width: min(clamp(22rem, 31vw, 26rem), 100% - 2.5rem);
+}
+
+ul { margin: 0.6rem 0 0; padding: 0; list-style: none }
 
 li {
   display: flex;
@@ -77,19 +84,21 @@ li strong { margin-inline-start: auto; font-variant-numeric: tabular-nums; white
   footer { margin-top: 0.5rem }
 }
 
+@container (height < 30rem) {
+  .results { max-height: calc(100% - 1rem); font-size: 0.85rem }
+  li { padding: 0.1rem 0 }
+  .lesson { font-size: 0.95rem }
+}
+
 /* A phone on its side has no room for the chart. */
 @container (height < 26rem) {
   .note { max-height: calc(100% - 1rem); font-size: 0.85rem }
   .note :global(figure) { display: none }
-  li { padding: 0.1rem 0 }
-  .lesson { font-size: 0.95rem }
 }
 
 /* The browser scrolls to the button that has the focus, so here the lesson comes after it. */
 @container (height < 20rem) {
   .results {
-    display: flex;
-    flex-direction: column;
     inset: 0.25rem auto auto 0.5rem;
     width: min(22rem, 100% - 1rem);
     max-height: calc(100% - 0.5rem);
@@ -103,6 +112,17 @@ li strong { margin-inline-start: auto; font-variant-numeric: tabular-nums; white
   .results footer { margin-top: 0.4rem }
   .star :global(svg) { width: 1.15rem; height: 1.15rem }
   .lesson { order: 1 }
+}
+
+/* In a window of 320 by 320 or more, the picture is at least 12.5rem high. A card has to fit that. */
+@container (height < 16rem) {
+  .note { max-height: calc(100% - 0.5rem); padding: 0.3rem 0.6rem 0.4rem }
+  h2 { font-size: 1.1rem }
+  p { margin-top: 0.2rem; line-height: 1.2 }
+  footer, .results footer { margin-top: 0.3rem }
+  .results li { line-height: 1.15rem }
+  .unsaved { margin: 0; font-size: 0.75rem }
+  .lesson { font-size: 0.85rem; line-height: 1.15 }
 }
 
 /* Beside a cart there's less room, and Gran's card mustn't hide the changes that she's showing. */

@@ -1,5 +1,5 @@
-figure { margin: 0.7rem 0 0.5rem }
-svg { display: block; width: 100% }
+figure { display: flex; flex-direction: column; min-height: 0; margin: 0.7rem 0 0.1rem }
+svg { flex: 0 1 auto; width: 100%; min-height: 0 }
 
 .player { --tint: #c2560c }
 .gran { --tint: #7b4b9b }

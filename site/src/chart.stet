@@ -14,7 +14,12 @@ pub view PaceChart(round: Round) {
   order = market.bottle_count * drops_per_bottle
 
   <figure>
-    <svg viewBox="-2 -3 364 96" role="img" aria-label="Cider bottled over time, by you and by Gran">
+    <svg
+      viewBox="-2 -3 364 96"
+      preserveAspectRatio="none"
+      role="img"
+      aria-label="Cider bottled over time, by you and by Gran"
+    >
       for (from, to) in round.log.strokes() key from {
         <rect
           class="stroke"
