@@ -175,3 +175,23 @@ test "a surprise mix comes after Wassail" {
   tab.click("Surprise mix")
   expect tab.is_visible("Out of season")
 }
+
+// A high-contrast theme takes the colors away, so this reads only the stars' shapes.
+fn stars(tab: BrowserTab) -> List<Text> { tab.texts(css(".tile .stars")) }
+
+test "a market's stars are hollow until they're won, whether or not it's the current one" {
+  set_time_limit(2m)
+  tab = open_small_game()
+  tab.click("Markets")
+  expect stars(tab) == List.filled(12, "☆☆☆")
+  tab.click("Close")
+  wait(600ms)
+  play_round(tab, 2500ms, 2s)
+  for current in ["First Pressing", "Russet Fair"] {
+    pick(tab, current)
+    wait(600ms)
+    tab.click("Markets")
+    expect stars(tab)[0] == "★★★" and stars(tab)[1..] == List.filled(11, "☆☆☆")
+    tab.click("Close")
+  }
+}
