@@ -31,6 +31,11 @@ CONTRAST = """element => {
 }"""
 
 
+# All the words, stars and icons, but for those of a control that's disabled.
+READABLE = """:is(button, h1, h2, p, dt, dd, li, strong, small, span:not(:empty)):not(
+  :has(:not(svg, svg *)), :disabled, :disabled *, [aria-disabled=true] *)"""
+
+
 class Tab:
     """Talks to Chromium by its DevTools protocol, over a pipe."""
 
@@ -87,8 +92,16 @@ def faint_in_theme(tab, address, scheme):
     )
     tab.call("Page.navigate", url=address)
     tab.wait_for(".note")
+
+    # Stet's look exempts a current or pressed control from the theme, so each of those is tried.
     tab.click("[aria-label=Markets]", then=".tile")
-    return tab.faint(".tile strong")
+    faint = tab.faint(READABLE)
+    tab.click("li:nth-child(9) .tile", then=".cart")
+    for key, result in [("h", ".hurry"), ("m", "[aria-label=Mute]"), (" ", ""), ("2", ".plain")]:
+        tab.call("Input.dispatchKeyEvent", type="keyDown", key=key)
+        tab.wait_for(f"{result}[aria-pressed=true]")
+
+    return faint + tab.faint(READABLE)
 
 
 class QuietFiles(http.server.SimpleHTTPRequestHandler):
