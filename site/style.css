@@ -40,6 +40,11 @@ h1 {
 .tools button { color: var(--cream) }
 .tools .hurry[aria-pressed="true"] { background: var(--cider); color: var(--ink) }
 
+/* In a high-contrast theme, Stet's look puts the theme's highlight behind a pressed button. */
+@media (forced-colors: active) {
+  .tools button[aria-pressed="true"] { color: HighlightText }
+}
+
 dialog { background: var(--cream); color: var(--ink) }
 dialog h2 { margin: 0; font: bold 1.6rem var(--font-heading) }
 

@@ -22,6 +22,7 @@ li { margin: 0 }
   border: 2px solid transparent;
   border-radius: 0.6rem;
   background: #f3e2bd;
+  color: var(--ink);
   text-align: center;
 }
 
@@ -33,5 +34,10 @@ li { margin: 0 }
 .layers { display: grid; align-content: end; gap: 2px; height: 3.2rem; margin-bottom: 0.4rem }
 .layers span { width: 3.6rem; height: 0.5rem; border-radius: 0.25rem; background: var(--peel) }
 
-.stars { color: #cdbb95; font-size: 1.3rem; line-height: 1.3 }
+.stars { color: #8a7450; font-size: 1.3rem; line-height: 1.3 }
 .won { color: #d98300 }
+
+/* Stet's look would exempt the current tile from a high-contrast theme, and leave it our colors. */
+@media (forced-colors: active) {
+  .tile[aria-current="true"] { forced-color-adjust: auto; border: 5px solid Highlight }
+}

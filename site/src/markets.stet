@@ -52,7 +52,9 @@ view Tile(plan: Plan, is_current: Bool, on.pick) {
     </span>
     <strong>{plan.name}</strong>
     <span class="stars" role="img" aria-label="{@stars} of 3 stars">
-      for star in 1..=3 { <span class.won={star <= @stars}>"★"</span> }
+      for star in 1..=3 {
+        if star <= @stars { <span class="won">"★"</span> } else { <span>"☆"</span> }
+      }
     </span>
     <small>
       if game.records.best.get(plan.name) is some(best) {
