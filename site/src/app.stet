@@ -42,7 +42,7 @@ tested claim @sheet is none or game.phase != :running
 
 fn open(which: Sheet) {
   game.pause()
-  clicks.forget_presses()
+  clicks.note_dialog_opening()
   @sheet = which
 }
 

@@ -11,8 +11,10 @@ data Click { ms: F64, x: F64, y: F64 }
 var last: Click? = none
 
 // Call this when a pointer goes down on something that a click could take away.
-pub fn note(event: PointerEvent) {
-  @last = Click { ms: event.time_stamp, x: event.client_x, y: event.client_y }
+pub fn note(event: PointerEvent) { @last = click_of(event) }
+
+fn click_of(event: PointerEvent) -> Click {
+  Click { ms: event.time_stamp, x: event.client_x, y: event.client_y }
 }
 
 pub fn is_second(event: PointerEvent) -> Bool {
@@ -27,6 +29,9 @@ var down_ms = Map<Int, F64>()
 // When the press began whose pointer has just gone down or come up. Its click comes straight after.
 var latest_press_ms: F64? = none
 
+// Where and when a pointer last went down, whatever it was on.
+var last_down: Click? = none
+
 // Whether two fingers have been down at once since the last time that none was.
 var have_fingers_met = false
 
@@ -34,6 +39,7 @@ var have_fingers_met = false
 pub fn begin_press(event: PointerEvent) {
   @down_ms[event.id] = event.time_stamp
   @latest_press_ms = event.time_stamp
+  @last_down = click_of(event)
   if event.touch and browser.event_of(event.handle)?.as<browser.PointerEvent>() is some(finger) {
     @have_fingers_met = not finger.is_primary
   }
@@ -41,8 +47,12 @@ pub fn begin_press(event: PointerEvent) {
 
 pub fn end_press(event: PointerEvent) { @latest_press_ms = @down_ms.swap_remove(event.id) }
 
-// Call this as a dialog opens, since a button behind it still hears a finger that was on it lift.
-pub fn forget_presses() { @down_ms = Map<Int, F64>() }
+// A button behind a dialog still hears a finger that was on it lift, so that press is called off.
+// And one of the dialog's own buttons may now be under the second half of a double tap.
+pub fn note_dialog_opening() {
+  @down_ms = Map<Int, F64>()
+  @last = @last_down
+}
 
 // Whether this is from a finger that has shared the screen with another, even one that has gone.
 pub fn is_among_fingers(event: PointerEvent) -> Bool { event.touch and @have_fingers_met }

@@ -1,5 +1,5 @@
 // A tap by one finger while another is down, for which a browser sends no click.
-import test_tabs { BrowserTab, css, wait }
+import test_tabs { BoundingBox, BrowserTab, css, wait }
 import ./helpers { ledger, open_on_phone, progress }
 
 with test_tabs
@@ -201,4 +201,33 @@ test "a finger that was on Carry on doesn't set the press going behind a dialog"
   wait(600ms)
   tab.finger_up(finger: thumb)
   expect tab.is_visible("Reading the stack") and tab.count(css(".note h2", text: "Paused")) == 1
+}
+
+test "a second finger's double tap on Markets doesn't pick the market that appears under it" {
+  set_time_limit(2m)
+  tab = open_with_sound()
+  helpers.pick(tab, "Wassail")
+  wait(600ms)
+  tab.finger_down("Hold to pedal", 20.0, 20.0, finger: thumb)
+  wait(1s)
+  button = tab.bounding_box("Markets")
+  tab.finger_down("Markets", 5.0, 40.0, finger: finger)
+  tab.finger_up(finger: finger)
+
+  spot = BoundingBox { x: button.x + 5.0, y: button.y + 40.0, width: 1.0, height: 1.0 }
+  expect tab.bounding_boxes(css(".tile")).any(tile => tile.overlaps(spot))
+  dialog = tab.bounding_box(css("dialog"))
+  tab.finger_down(css("dialog"), spot.x - dialog.x, spot.y - dialog.y, finger: finger)
+  tab.finger_up(finger: finger)
+  expect tab.texts(css(".note h2, dialog h2")) == ["Paused", "The season"]
+}
+
+test "after two fingers have been down, the mouse and Enter still press a button" {
+  set_time_limit(2m)
+  tab = open_with_thumb_down()
+  tap_with_finger(tab, "Hurry")
+  tab.click("Hurry")
+  expect not is_hurried(tab)
+  tab.press_in("Hurry", "enter")
+  expect is_hurried(tab)
 }
