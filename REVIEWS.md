@@ -1,5 +1,7 @@
 # Reviews
 
+The five bugs below have since been fixed, and README.md gives the other points' rules and limits.
+
 ## 2027-01-09, after Hurry (47ff658)
 
 Three bugs, all in the page around the game. No wrong count of drops, wrong result, lost save or

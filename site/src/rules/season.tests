@@ -49,13 +49,26 @@ test "holding the pedal down fills no order, and bursts a cloth" {
   }
 }
 
-test "tapping to keep a steady load fills no order, whatever the load" {
+test "tapping to keep a steady load of 10%, 20% or so on up to 90% fills no order" {
   set_time_limit(2m)
   for plan in plans {
     order = Market(plan)
     for load in 1000..10_000 by 1000 {
       expect not play(order, (press, _) => press.load < load).row.is_full()
     }
+  }
+}
+
+test "a very light steady load does fill First Pressing" {
+  load = each(1550, 1700, 1900)
+  expect play(Market(plans[0]), (press, _) => press.load < load).row.clear_count() == 3
+}
+
+test "without a burst, even throwing out the juiciest layers, full, leaves each order in reach" {
+  for plan in plans {
+    // Of all the layers, the stack always keeps as many as it began with.
+    juice = (plan.stack + plan.cart).map(recipe => 5 * recipe.apple.juice).sorted()
+    expect juice[..plan.stack.size].sum() >= Market(plan).bottle_count * 10_000
   }
 }
 
