@@ -118,8 +118,9 @@ def main():
         return
 
     files = functools.partial(QuietFiles, directory=os.environ["SITE"])
-    server = http.server.ThreadingHTTPServer(("127.0.0.1", int(os.environ["PORT"])), files)
+    server = http.server.ThreadingHTTPServer(("127.0.0.1", 0), files)
     threading.Thread(target=server.serve_forever, daemon=True).start()
+    address = f"http://127.0.0.1:{server.server_port}"
 
     faint = []
     for scheme in ["light", "dark"]:
@@ -135,7 +136,7 @@ def main():
                 stdout=subprocess.PIPE,
             )
             try:
-                found = faint_in_theme(Tab(chromium), os.environ["URL"], scheme)
+                found = faint_in_theme(Tab(chromium), address, scheme)
             finally:
                 chromium.terminate()
                 chromium.wait()
