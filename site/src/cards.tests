@@ -3,7 +3,7 @@ import test_tabs { BrowserTab, css, role, wait }
 import ./helpers { ledger, open_small_game, pedal, play_round, progress }
 import ./rules/layer { Layer }
 import ./rules/market { Market }
-import ./rules/press { Press }
+import ./rules/playing { market_named, plans_with_a_cart, play, press_at }
 
 with test_tabs
 
@@ -26,7 +26,7 @@ test "a good rhythm wins three stars, and Enter goes on to the next market" {
   tab = open_small_game()
   play_round(tab, 2500ms, 2s)
 
-  var press = Press(season.plans[0].stack, 3), ticks = 0
+  var press = press_at("First Pressing"), ticks = 0
   while not press.row.is_full() {
     press.tick(ticks % 450 < 250)
     ticks += 1
@@ -164,42 +164,27 @@ test "Second Helpings' card and the help both explain the cart" {
   expect tab.has_text(css("dialog"), "it's changed for the next in the cart")
 }
 
-// Plays Second Helpings to its end. The player pedals once, and marks the top layer at some ticks.
-fn lesson_after(pedaling_ticks: Int, mark_ticks: [Int], stack_size: Int = 4) -> Text {
-  var market = Market(season.plans[8])
-  market.plan.stack.truncate(stack_size)
-  var round = Round(market, :player)
-  while round.outcome() is none {
-    if mark_ticks.has(round.ticks) { round.toggle_mark(0) }
-    round.advance(100, round.ticks < pedaling_ticks)
-  }
-
-  lesson(round)
-}
-
 test "the lesson tells of too little pedaling, a layer that went too soon, or a changed burst" {
-  expect lesson_after(100, []) == on_rhythm
-  expect lesson_after(0, [0], stack_size: 1).starts_with("What's left in a layer is spilled")
-  expect lesson_after(430, [100], stack_size: 1).starts_with("A cloth bursts after")
+  var market = market_named("Second Helpings")
+  expect lesson(play(market, tick => tick < 100)) == on_rhythm
+  market.plan.stack.truncate(1)
+  expect lesson(play(market, _ => false, marks: [(0, 1)])) == on_waste
+  expect lesson(play(market, tick => tick < 430, marks: [(100, 1)])) == on_bursts
 }
 
-// Plays Second Helpings to its end, after one tap. The player keeps up a rhythm from
-// `first_stroke`, and marks layers by their numbers. Returns the drops that were bottled and
-// spilled, and the lesson.
-fn lose_with(marks: [(Int, Size)], first_stroke: Int) -> (Int, Int, Text) {
-  var round = Round(Market(season.plans[8]), :player)
-  while round.outcome() is none {
-    for (tick, number) in marks {
-      if tick == round.ticks { round.toggle_mark(number - 1) }
-    }
-
-    is_stroke = round.ticks >= first_stroke and (round.ticks - first_stroke) % 430 < 230
-    round.advance(100, round.ticks < 10 or is_stroke)
-  }
+// Plays Second Helpings with one tap, and then a rhythm from `first_stroke`. Returns the drops that
+// were bottled and spilled, and the lesson.
+fn lose_with(marks: [(Int, Int)], first_stroke: Int) -> (Int, Int, Text) {
+  round = play(
+    market_named("Second Helpings"),
+    tick => tick < 10 or (tick >= first_stroke and (tick - first_stroke) % 430 < 230),
+    marks: marks,
+  )
 
   (round.press.row.drops(), round.press.spilled, lesson(round))
 }
 
+const on_bursts = "A cloth bursts after a second and a half in the red. Let go sooner."
 const on_waste = "What's left in a layer is spilled when it's changed. Press it drier first."
 const on_tired_pulp = "Tired pulp gives little. Change it for a fresh layer."
 const on_rhythm = "Push until the edges go dark, and rest until they fade. Both halves count."
@@ -233,7 +218,7 @@ fn has_half_left(layer: Layer) -> Bool { 2 * layer.pulp.drops() >= 5 * layer.pul
 test "at any market with a cart, the lesson is true to what the player did" (seed: u32) {
   set_time_limit(2m)
   var rng = random.new(seed)
-  var round = Round(Market(season.plans[8 + rng.below(4)]), :player)
+  var round = Round(Market(plans_with_a_cart[rng.below(plans_with_a_cart.size)]), :player)
   (on, off) = (rng.below(360), 100 + rng.below(200))
   marks = List.filled_by(rng.below(5), _ => rng.below(round.market.opening_tick))
 
@@ -253,7 +238,7 @@ test "at any market with a cart, the lesson is true to what the player did" (see
   if round.stars() >= 2 {
     expect said.contains(if round.stars() == 3 { "Gran pretends" } else { "Clear as a bell" })
   } else if has_burst {
-    expect said.starts_with("A cloth bursts")
+    expect said == on_bursts
   } else if round.stars() == 0 and has_wasted {
     expect said == on_waste
   } else if is_cloudy {

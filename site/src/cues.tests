@@ -1,9 +1,8 @@
-import ./rules/market { Market }
-import ./rules/season
+import ./rules/playing { market_named }
 
-// Plays the first market in a rhythm, which is given in ticks, and returns all that's heard.
-fn heard(on: Int, off: Int) -> List<Cue> {
-  var round = Round(Market(season.plans[0]), :player), cues = List<Cue>()
+// Plays the first market in a rhythm, which is given in ticks, and returns every cue.
+fn cues_for(on: Int, off: Int) -> List<Cue> {
+  var round = Round(market_named("First Pressing"), :player), cues = List<Cue>()
   while round.outcome() is none {
     before = tally(round)
     round.advance(20, round.ticks % (on + off) < on)
@@ -14,21 +13,21 @@ fn heard(on: Int, off: Int) -> List<Cue> {
 }
 
 test "a clean win has a cork for each bottle, no alarm and one fanfare" {
-  cues = heard(230, 200)
+  cues = cues_for(230, 200)
   expect cues.count(cue => cue == :cork) == 3 and not cues.has(:alarm)
   expect cues.count(cue => cue == :fanfare) == 1 and cues.last() == :fanfare
 }
 
 test "a cloth creaks, and then sounds the alarm, before it bursts" {
-  cues = heard(1, 0)
+  cues = cues_for(1, 0)
   places = [Cue.creak, Cue.alarm, Cue.burst, Cue.bell].filter_map(cue => cues.find(cue))
   expect places.size == 4 and places == places.sorted()
 }
 
-test "an idle press is silent until the bell" { expect heard(0, 1) == [Cue.bell] }
+test "an idle press is silent until the bell" { expect cues_for(0, 1) == [Cue.bell] }
 
 test "each change is heard as it begins and as it ends, even if another follows straight on" {
-  var round = Round(Market(season.plans[8]), :player), sounds = List<(Int, Cue)>()
+  var round = Round(market_named("Second Helpings"), :player), sounds = List<(Int, Cue)>()
   for frame in 0..100 {
     if frame < 2 { round.toggle_mark(frame) }
     before = tally(round)

@@ -1,9 +1,8 @@
 import test_tabs { wait }
 import ./cues
 import ./helpers { open_small_game, pedal }
-import ./rules/market { Market }
+import ./rules/playing { market_named }
 import ./rules/round { Round }
-import ./rules/season
 
 type FakeSpeaker {}
 
@@ -13,7 +12,7 @@ FakeSpeaker is Speaker {
 
 with test_tabs, Speaker = FakeSpeaker {}
 
-fn heard() -> List<Note> { Speaker.play.calls.map(call => call.args.note) }
+fn notes_played() -> List<Note> { Speaker.play.calls.map(call => call.args.note) }
 
 test "a muted game plays no note, and M brings them back" {
   set_time_limit(2m)
@@ -38,7 +37,7 @@ test "the alarm sounds from when the cloths go red until they burst" {
   // They're red from 2.63 seconds to 4.12, and the alarm repeats every 0.16.
   for (delay, count) in [(2600ms, 0), (200ms, 1), (1300ms, 9), (200ms, 9)] {
     wait(delay)
-    expect heard().count(note => note == alarm) == count
+    expect notes_played().count(note => note == alarm) == count
   }
 }
 
@@ -49,7 +48,7 @@ test "through a win and a loss, each frame plays just the notes that its cues ca
   set_time_limit(3m)
   tab = open_small_game()
   (on, off, last_cue) = each((220, 150, Cue.fanfare), (430, 200, Cue.bell))
-  var round = Round(Market(season.plans[0]), :player), called_for = List<Cue>()
+  var round = Round(market_named("First Pressing"), :player), called_for = List<Cue>()
   while round.outcome() is none {
     beat = round.ticks % (on + off)
     if beat == 0 { tab.key_down("space") }
@@ -59,7 +58,7 @@ test "through a win and a loss, each frame plays just the notes that its cues ca
     before = cues.tally(round)
     round.advance(100, beat < on)
     called_for.append(cues.since(before, round))
-    expect heard().map(without_pitch) == called_for.flat_map(notes_of).map(without_pitch)
+    expect notes_played().map(without_pitch) == called_for.flat_map(notes_of).map(without_pitch)
   }
 
   expect called_for.last() == last_cue
@@ -73,7 +72,7 @@ test "a change of layer is heard, unless the game is muted" {
   if is_silent { tab.press("m") }
   for key in ["space", "1"] { tab.press(key) }
   wait(2500ms)
-  expect heard() == (if is_silent { [] } else { notes_of(:layer_out) + notes_of(:layer_in) })
+  expect notes_played() == (if is_silent { [] } else { notes_of(:layer_out) + notes_of(:layer_in) })
 }
 
 test "a hurried change of layer has the same notes, at the same pitch" {
@@ -82,5 +81,5 @@ test "a hurried change of layer has the same notes, at the same pitch" {
   helpers.pick(tab, "Second Helpings")
   for key in ["h", "space", "1"] { tab.press(key) }
   wait(1s)
-  expect heard() == notes_of(:layer_out) + notes_of(:layer_in)
+  expect notes_played() == notes_of(:layer_out) + notes_of(:layer_in)
 }

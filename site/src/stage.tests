@@ -2,8 +2,8 @@
 import test_tabs { BrowserTab, TestColor, css, wait }
 import ./helpers { color_in_scene, is_cider, ledger, open_game, open_small_game, pedal }
 import ./rules/cloth { Cloth }
+import ./rules/playing { press_at }
 import ./rules/press { Press }
-import ./rules/season
 import ./scene/paint { at }
 import ./scene/shape
 
@@ -90,7 +90,7 @@ test "only the layer that's over its own limit turns red, and it's drawn past it
   tab.key_down("space")
   wait(2600ms)
 
-  var press = Press(season.plans[4].stack, 5)
+  var press = press_at("Rag Market")
   for _ in 0..260 { press.tick(true) }
 
   // The third cloth is the patched one, whose peg is 162 from the middle.
@@ -111,7 +111,7 @@ test "a tearing layer's tag fills as its time runs out" {
   tab.key_down("space")
   wait(3500ms)
 
-  var press = Press(season.plans[0].stack, 3)
+  var press = press_at("First Pressing")
   for _ in 0..350 { press.tick(true) }
   edge = -50.0 + 100.0 * F64(press.layers[0].cloth.ticks_over) / 150.0
   y = shape.shapes_of(press)[0].middle() + 8.0
@@ -195,7 +195,7 @@ fn watch_five_bursts(tab: BrowserTab, frames_a_second: Int, is_hurried: Bool = f
   tab.key_down("space")
 
   layout = layout_of(tab)
-  var press = Press(season.plans[7].stack, 7), red_frames = [0; 5]
+  var press = press_at("Harvest Home"), red_frames = [0; 5]
   while press.burst_count() < 5 {
     wait(1s / frames_a_second)
     for _ in 0..10 {
@@ -242,7 +242,7 @@ test "in any window, the tearing cloths are on the screen with nothing over them
   tab.click(css(".tile strong", text: "Harvest Home"))
   tab.key_down("space")
   wait(3500ms)
-  var press = Press(season.plans[7].stack, 7)
+  var press = press_at("Harvest Home")
   for _ in 0..350 { press.tick(true) }
 
   // The last two are a laptop's window when it's zoomed to 300% and 400%.
@@ -282,7 +282,7 @@ test "on an upright phone, each of five layers has its own pegs and its own coun
   tab.resize(390, 760)
   tab.click("Markets")
   tab.click(css(".tile strong", text: "Harvest Home"))
-  var press = Press(season.plans[7].stack, 7)
+  var press = press_at("Harvest Home")
 
   // The third cloth is the patched one.
   for i, tip in [174.0, 174.0, 162.0, 174.0, 174.0] {
@@ -312,12 +312,10 @@ test "a fast screen doesn't hurry the press, and so doesn't shorten a warning" {
   wait(700ms)
   pedal(tab, 1s)
 
-  var press = Press(season.plans[0].stack, 3)
+  var press = press_at("First Pressing")
   for _ in 0..100 { press.tick(true) }
   expect ledger(tab)[1] == press.row.drops()
 }
-
-fn second_helpings() -> Press { Press(season.plans[8].stack, 8, cart: season.plans[8].cart) }
 
 fn is_mark(color: TestColor) -> Bool { (color.r, color.g, color.b) == (0x16, 0x67, 0xc9) }
 
@@ -331,7 +329,7 @@ test "the mark shows on its own layer, and hides neither a red cloth nor its peg
   wait(1s)
   tab.press("3")
 
-  var press = second_helpings()
+  var press = press_at("Second Helpings")
   for _ in 0..100 { press.tick(true) }
   for (ticks, look) in [(100, Look.whole), (70, :red)] {
     wait(10ms * ticks)
@@ -351,7 +349,7 @@ test "in a change the old layer goes out to the left, and the fresh one comes in
   for key in ["space", "2"] { tab.press(key) }
 
   // Whether there's pulp at the left of that layer's place, near its middle and at its right.
-  y = shape.shapes_of(second_helpings())[1].middle() + 16.0
+  y = shape.shapes_of(press_at("Second Helpings"))[1].middle() + 16.0
   for (delay, has_pulp) in [
     (600ms, [true, true, false]),
     (400ms, [true, false, true]),

@@ -19,8 +19,8 @@ test "a failed round leaves no record" {
 
 test "a player picks up at the first market without a star, or at the last" {
   var records = Records {}
-  for position in [0, 1, 3] {
-    records.add(season.plans[position].name, Best { stars: 1, ticks: 1 })
+  for name in ["First Pressing", "Russet Fair", "Soft Saturday"] {
+    records.add(name, Best { stars: 1, ticks: 1 })
   }
 
   expect records.place_in(season.plans) == 2

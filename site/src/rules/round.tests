@@ -1,16 +1,10 @@
 import random
 import ./layer { Layer, Recipe }
 import ./market { Plan }
+import ./playing { market_named, plans_with_a_cart, play }
 import ./season
 
-fn first_market() -> Market { Market(season.plans[0]) }
-
-// Plays to the end, pedaling for `on` tenths of a second and then resting for `off`.
-fn played(on: Int, off: Int) -> Round {
-  var round = Round(first_market(), :player)
-  while round.outcome() is none { round.advance(100, round.ticks / 10 % (on + off) < on) }
-  round
-}
+fn first_market() -> Market { market_named("First Pressing") }
 
 test "the game runs at the same speed on a fast screen and a slow one" {
   var fast = Round(first_market(), :player), slow = Round(first_market(), :player)
@@ -64,24 +58,24 @@ test "Hurry leaves the warning its real second and a half, and takes up again af
 
   // The first of the 150 ticks is over when the cloth turns red.
   expect red_ms == 1490 and lost_ms == (if is_hurried { 1000 } else { 2000 })
-  expect round.ticks == 612 and figures(round) == [49_017, 11_913, 14_070]
+  expect round.ticks == 612 and drops_of(round) == [49_017, 11_913, 14_070]
 }
 
 test "someone who never pedals is too late" {
-  round = played(0, 1)
+  round = play(first_market(), _ => false, frame_ms: 100)
   expect round.outcome() == :too_late and round.seconds_left() == 0 and round.stars() == 0
 }
 
 test "someone who never rests spills too much, and needn't wait for the market to hear it" {
-  round = played(1, 0)
+  round = play(first_market(), _ => true, frame_ms: 100)
   expect round.outcome() == :spilled_too_much and round.stars() == 0
   expect round.press.spilled == 14_070 and round.ticks == 612
 }
 
 test "the stars are for a full row, a clear one and a quick one" {
-  expect played(34, 25).stars() == 1
-  expect played(20, 35).stars() == 2
-  expect played(25, 20).stars() == 3
+  for (on, off, stars) in [(340, 250, 1), (200, 350, 2), (250, 200, 3)] {
+    expect play(first_market(), tick => tick % (on + off) < on, frame_ms: 100).stars() == stars
+  }
 }
 
 test "Gran ignores the button, and takes just as long as she did in her rehearsal" {
@@ -91,48 +85,40 @@ test "Gran ignores the button, and takes just as long as she did in her rehearsa
   expect round.outcome() == :filled and round.ticks == round.market.gran_ticks
 }
 
-// Plays a market of the season to its end. `is_held` is told how many ticks have gone.
-fn played_at(name: Str, is_held: fn(Int) -> Bool) -> Round {
-  plan = season.plans.first_where(plan => plan.name == name) else panic("there's no such market")
-  var round = Round(Market(plan), :player)
-  while round.outcome() is none { round.advance(tick_ms, is_held(round.ticks)) }
-  round
-}
-
 // The drops in the pulp, bottled and spilled.
-fn figures(round: Round) -> List<Int> {
+fn drops_of(round: Round) -> List<Int> {
   [round.press.drops_in_pulp(), round.press.row.drops(), round.press.spilled]
 }
 
 test "a round ends two seconds after its cloths all burst, though little has reached the floor" {
-  round = played_at("First Pressing", tick => tick < 430)
+  round = play(first_market(), tick => tick < 430)
   expect round.ticks == 612 and round.seconds_left() == 31
   expect round.outcome() == :spilled_too_much and round.stars() == 0
-  expect figures(round) == [56_985, 11_913, 6102]
+  expect drops_of(round) == [56_985, 11_913, 6102]
 }
 
 test "the pedal still works in those two seconds, and doesn't shorten them" {
-  round = played_at("First Pressing", _ => true)
+  round = play(first_market(), _ => true)
   expect round.ticks == 612 and round.outcome() == :spilled_too_much and round.stars() == 0
-  expect figures(round) == [49_017, 11_913, 14_070]
+  expect drops_of(round) == [49_017, 11_913, 14_070]
 }
 
 test "the two seconds start at the burst that puts the order out of reach, and not at the first" {
-  round = played_at("Harvest Home", tick => tick < 410)
+  round = play(market_named("Harvest Home"), tick => tick < 410)
   expect round.ticks == 602 and round.outcome() == :spilled_too_much
-  expect figures(round) == [97_179, 20_472, 9349] and round.press.burst_count() == 3
+  expect drops_of(round) == [97_179, 20_472, 9349] and round.press.burst_count() == 3
 }
 
 test "with two cloths burst and enough in the others, the round goes on until the market opens" {
-  round = played_at("Rag Market", tick => tick < 370)
+  round = play(market_named("Rag Market"), tick => tick < 370)
   expect round.ticks == 4800 and round.outcome() == :too_late
-  expect figures(round) == [50_742, 16_441, 28_817] and round.press.burst_count() == 2
+  expect drops_of(round) == [50_742, 16_441, 28_817] and round.press.burst_count() == 2
 }
 
 test "a market that opens within the two seconds ends the round, which is still lost to the floor" {
-  round = played_at("First Pressing", tick => tick < 10 or tick >= 3200)
+  round = play(first_market(), tick => tick < 10 or tick >= 3200)
   expect round.ticks == 3700 and round.outcome() == :spilled_too_much
-  expect figures(round) == [59_226, 11_949, 3825]
+  expect drops_of(round) == [59_226, 11_949, 3825]
 }
 
 // The tick at which a round should end, and how. It's a slow model, which counts the drops itself.
@@ -177,10 +163,7 @@ test "a round ends when and how the model says, whatever the mix, order, rhythm 
   market = market_of(season.surprise(seed).stack, 1 + rng.below(12), rng.below(2000))
   (on, off, frame) = (100 + rng.below(500), rng.below(1000), 1 + rng.below(10))
 
-  var round = Round(market, :player)
-  while round.outcome() is none {
-    round.advance(frame * tick_ms, round.ticks % (on + off) < on)
-  }
+  round = play(market, tick => tick % (on + off) < on, frame_ms: frame * tick_ms)
 
   // The button is only looked at when a frame begins.
   (ticks, outcome) = expected_end(market, tick => (tick - tick % frame) % (on + off) < on)
@@ -190,73 +173,60 @@ test "a round ends when and how the model says, whatever the mix, order, rhythm 
 test "an order for every last drop is within reach, and one for more is lost from the start" {
   for (bottle_count, ticks, outcome) in [(5, 900, Outcome.too_late), (6, 200, :spilled_too_much)] {
     stack = [Recipe { apple: :pippin }, Recipe { apple: :pippin }]
-    var round = Round(market_of(stack, bottle_count, 900), :player)
-    while round.outcome() is none { round.advance(100, round.ticks < 200) }
+    round = play(market_of(stack, bottle_count, 900), tick => tick < 200, frame_ms: 100)
     expect round.ticks == ticks and round.outcome() == outcome
   }
-}
-
-// Plays a market up to a tick, or to its end. `marks` has the tick and the number of each press.
-fn marked_at(name: Str, until: Int, marks: [(Int, Int)], is_held: fn(Int) -> Bool) -> Round {
-  plan = season.plans.first_where(plan => plan.name == name) else panic("there's no such market")
-  var round = Round(Market(plan), :player)
-  while round.outcome() is none and round.ticks < until {
-    for (tick, number) in marks {
-      if tick == round.ticks { round.toggle_mark(number - 1) }
-    }
-
-    round.advance(tick_ms, is_held(round.ticks))
-  }
-
-  round
 }
 
 fn change_ticks(round: Round) -> List<Int> { round.log.changes.map(change => Int(change.tick)) }
 
 test "a change begins when the load has gone, and a push in it takes hold at its end" {
+  market = market_named("Second Helpings")
   for (until, load, drops) in [
     (400, 0, [140_334, 12_888, 21_778]), (480, 0, [140_334, 12_888, 21_778]),
     (481, 28, [140_334, 12_888, 21_778]), (800, 0, [130_851, 22_371, 21_778]),
   ] {
-    round = marked_at("Second Helpings", until, [(100, 2)], tick => tick < 200 or 350 <= tick < 680)
-    expect change_ticks(round) == [280] and round.press.load == load and figures(round) == drops
+    round = play(market, tick => tick < 200 or 350 <= tick < 680, marks: [(100, 2)], until: until)
+    expect change_ticks(round) == [280] and round.press.load == load and drops_of(round) == drops
   }
 }
 
 test "a second change follows straight on from the first, though the pedal is held" {
+  market = market_named("First Frost")
   for (until, load) in [(600, 0), (610, 0), (611, 28)] {
-    round = marked_at("First Frost", until, [(100, 3), (300, 1)], tick => not (150 <= tick < 300))
+    round = play(market, tick => not (150 <= tick < 300), marks: [(100, 3), (300, 1)], until: until)
     expect change_ticks(round) == [210, 410] and round.press.load == load
-    expect figures(round) == [128_166, 8716, 46_118]
+    expect drops_of(round) == [128_166, 8716, 46_118]
   }
 }
 
 test "throwing out too much loses the round two seconds after that change begins" {
-  round = marked_at("Second Helpings", 9000, [(100, 1), (900, 1)], tick => tick < 430)
+  round = play(market_named("Second Helpings"), tick => tick < 430, marks: [(100, 1), (900, 1)])
   expect change_ticks(round) == [573, 900]
   expect round.ticks == 1100 and round.outcome() == :spilled_too_much
 }
 
 test "one rhythm is too slow at Second Helpings, and wins three stars with three changes" {
-  unchanged = marked_at("Second Helpings", 9000, [], tick => tick % 370 < 220)
+  market = market_named("Second Helpings")
+  unchanged = play(market, tick => tick % 370 < 220)
   expect unchanged.outcome() == :too_late and unchanged.ticks == 8200
   expect unchanged.press.row.drops() == 68_116
 
   marks = [(1900, 1), (2300, 2), (2700, 3), (3000, 4)]
-  round = marked_at("Second Helpings", 9000, marks, tick => tick % 370 < 220)
+  round = play(market, tick => tick % 370 < 220, marks: marks)
   expect change_ticks(round) == [2158, 2358, 2898] and round.press.mark is none
-  expect round.ticks == 5398 and round.stars() == 3 and figures(round) == [51_900, 80_000, 43_100]
+  expect round.ticks == 5398 and round.stars() == 3 and drops_of(round) == [51_900, 80_000, 43_100]
 }
 
 test "nobody can mark a layer for Gran, or once the round is over" {
-  var grans = Round(Market(season.plans[8]), :gran)
-  var over = marked_at("Second Helpings", 9000, [], _ => false)
+  market = market_named("Second Helpings")
+  var grans = Round(market, :gran), over = play(market, _ => false)
   grans.toggle_mark(0)
   over.toggle_mark(0)
   expect grans.press.mark is none and over.press.mark is none
 }
 
-// A slow model of a round with a cart, from the ticket's words. It shares only Layer with the game.
+// A slow model of a round with a cart, by README.md's rules. It shares only Layer with the game.
 type Model {
   layers: List<Layer>,
   cart: List<Layer>,
@@ -349,7 +319,7 @@ test "a round with a cart agrees with the model in every frame, whatever is mark
     for _ in 0..frame { model.wait(is_held, is_hurried) }
 
     in_pulp = (model.layers + model.cart).sum(layer => layer.pulp.drops())
-    expect figures(round) == [in_pulp, model.bottled, model.spilled]
+    expect drops_of(round) == [in_pulp, model.bottled, model.spilled]
     expect round.press.layers.map(layer => (layer.pulp, layer.cloth.weave, layer.cloth.ticks_over))
       == model.layers.map(layer => (layer.pulp, layer.cloth.weave, layer.cloth.ticks_over))
     expect round.press.load == model.load and round.press.mark == model.mark
@@ -362,7 +332,7 @@ test "a round with a cart agrees with the model in every frame, whatever is mark
 test "the same pushes and marks by the round's clock end the same way, hurried or not" (seed: u32) {
   set_time_limit(2m)
   var rng = random.new(seed)
-  plan = season.plans[8 + rng.below(4)]
+  plan = plans_with_a_cart[rng.below(plans_with_a_cart.size)]
   market = market_of(plan.stack, 1 + rng.below(4), 1 + rng.below(2500), cart: plan.cart)
   (on, off) = (50 + rng.below(450), rng.below(500))
 
@@ -377,7 +347,7 @@ test "the same pushes and marks by the round's clock end the same way, hurried o
     is_held = hurried.ticks % (on + off) < on
     hurried.advance(rng.below(130), is_held, is_hurried: rng.below(4) > 0)
     for _ in 0..hurried.ticks - usual.ticks { usual.advance(tick_ms, is_held) }
-    expect figures(hurried) == figures(usual)
+    expect drops_of(hurried) == drops_of(usual)
   }
 
   expect hurried.outcome() == usual.outcome() and hurried.ticks == usual.ticks

@@ -1,9 +1,11 @@
+import ./bottles { Row }
 import ./market { Market }
+import ./playing { market_named, plan_named, plans_with_a_cart }
 import ./press { Press }
 import ./round { Round }
 
 // Runs the press until the market opens or the row is full. `pedals` is also told the tick.
-fn play(order: Market, pedals: fn(Press, Int) -> Bool) -> Press {
+fn run_press(order: Market, pedals: fn(Press, Int) -> Bool) -> Press {
   var press = Press(order.plan.stack, order.bottle_count, cart: order.plan.cart)
   for tick in 0..order.opening_tick {
     if press.row.is_full() { break }
@@ -11,6 +13,11 @@ fn play(order: Market, pedals: fn(Press, Int) -> Bool) -> Press {
   }
 
   press
+}
+
+// The bottles after pedaling for `on` ticks and resting for `off`, over and over.
+fn in_rhythm(order: Market, on: Int, off: Int) -> Row {
+  run_press(order, (_, tick) => tick % (on + off) < on).row
 }
 
 fn ridden_by_gran(plan: Plan) -> Round {
@@ -44,7 +51,7 @@ test "the time allowed is 15% to 70% more than Gran takes, rounded up to a secon
 
 test "holding the pedal down fills no order, and bursts a cloth" {
   for plan in plans {
-    press = play(Market(plan), (_, _) => true)
+    press = run_press(Market(plan), (_, _) => true)
     expect not press.row.is_full() and press.burst_count() > 0
   }
 }
@@ -54,14 +61,15 @@ test "tapping to keep a steady load of 10%, 20% or so on up to 90% fills no orde
   for plan in plans {
     order = Market(plan)
     for load in 1000..10_000 by 1000 {
-      expect not play(order, (press, _) => press.load < load).row.is_full()
+      expect not run_press(order, (press, _) => press.load < load).row.is_full()
     }
   }
 }
 
 test "a very light steady load does fill First Pressing" {
   load = each(1550, 1700, 1900)
-  expect play(Market(plans[0]), (press, _) => press.load < load).row.clear_count() == 3
+  row = run_press(market_named("First Pressing"), (press, _) => press.load < load).row
+  expect row.clear_count() == 3
 }
 
 test "without a burst, even throwing out the juiciest layers, full, leaves each order in reach" {
@@ -73,41 +81,49 @@ test "without a burst, even throwing out the juiciest layers, full, leaves each 
 }
 
 test "the first market forgives any easy rhythm" {
-  order = Market(plans[0])
+  order = market_named("First Pressing")
   for (on, off) in [(150, 100), (200, 200), (250, 150), (200, 350), (250, 300)] {
-    expect play(order, (_, tick) => tick % (on + off) < on).row.clear_count() == 3
+    expect in_rhythm(order, on, off).clear_count() == 3
   }
 }
 
 test "the rhythm that suits russets clouds McIntosh, and the other way round is too slow" {
-  (russets, mcintoshes) = (Market(plans[1]), Market(plans[3]))
-  expect play(russets, (_, tick) => tick % 500 < 300).row.clear_count() == russets.bottle_count
-  expect play(mcintoshes, (_, tick) => tick % 500 < 300).row.bottles.any(it => not it.is_clear())
-  expect play(mcintoshes, (_, tick) => tick % 225 < 150).row.clear_count() == 5
-  expect not play(russets, (_, tick) => tick % 225 < 150).row.is_full()
+  (russets, mcintoshes) = (market_named("Russet Fair"), market_named("Soft Saturday"))
+  expect in_rhythm(russets, 300, 200).clear_count() == russets.bottle_count
+  expect in_rhythm(mcintoshes, 300, 200).bottles.any(it => not it.is_clear())
+  expect in_rhythm(mcintoshes, 150, 75).clear_count() == 5
+  expect not in_rhythm(russets, 150, 75).is_full()
 }
 
 test "surprise mixes differ, and a seed repeats its own" {
   expect surprise(1) == surprise(1) and surprise(1).stack != surprise(2).stack
 }
 
+// Whether a rhythm fills the row with clear cider sooner than Gran does.
+fn beats_gran(order: Market, on: Int, off: Int) -> Bool {
+  opens_early = Market { ..order, opening_tick: order.gran_ticks - 1 }
+  in_rhythm(opens_early, on, off).clear_count() == order.bottle_count
+}
+
 test "there's a rhythm that beats Gran with clear cider at every market that has no cart" {
   rhythms = [
-    (250, 200), (300, 200), (225, 200), (150, 75), (250, 225), (225, 300), (250, 200), (250, 225),
+    ("First Pressing", 250, 200),
+    ("Russet Fair", 300, 200),
+    ("Bramley Bridge", 225, 200),
+    ("Soft Saturday", 150, 75),
+    ("Rag Market", 250, 225),
+    ("After the Gale", 225, 300),
+    ("Hedgerow Wake", 250, 200),
+    ("Harvest Home", 250, 225),
   ]
-  for position, (on, off) in rhythms {
-    order = Market(plans[position])
-    hurried = Market { ..order, opening_tick: order.gran_ticks - 1 }
-    expect play(hurried, (_, tick) => tick % (on + off) < on).row.clear_count()
-      == order.bottle_count
-  }
+  for (name, on, off) in rhythms { expect beats_gran(market_named(name), on, off) }
 
   expect rhythms.size == plans.count(plan => plan.cart.is_empty())
 }
 
 // This rider goes nearer to the pegs than Gran, rests less, and gives up on a layer sooner.
 test "Gran can be beaten with clear cider at every market that has a cart" {
-  for plan in plans.filter(plan => not plan.cart.is_empty()) {
+  for plan in plans_with_a_cart {
     var round = Round(Market(plan), :player), is_held = true
     while round.outcome() is none {
       layers = copy round.press.layers
@@ -131,7 +147,7 @@ test "Gran can be beaten with clear cider at every market that has a cart" {
 test "only the last four of the twelve markets have a cart, and each orders eight bottles" {
   expect plans.map(plan => plan.cart.size) == [0, 0, 0, 0, 0, 0, 0, 0, 3, 3, 3, 4]
   expect surprise(1).cart.is_empty()
-  rounds = plans[8..].map(plan => Round(Market(plan), :player))
+  rounds = plans_with_a_cart.map(plan => Round(Market(plan), :player))
   expect rounds.all(round => round.market.bottle_count == 8)
   expect rounds.map(round => round.press.starting_drops) == [175_000, 158_000, 183_000, 201_000]
   expect rounds.map(round => round.market.gran_ticks) == [5839, 6860, 5859, 6063]
@@ -139,17 +155,17 @@ test "only the last four of the twelve markets have a cart, and each orders eigh
 }
 
 test "at Barrow Fair Gran changes layers 3, 1 and 4" {
-  expect ridden_by_gran(plans[9]).log.changes.map(change => (change.position + 1, change.tick))
+  changes = ridden_by_gran(plan_named("Barrow Fair")).log.changes
+  expect changes.map(change => (change.position + 1, change.tick))
     == [(3, 3574), (1, 4189), (4, 4821)]
 }
 
 test "of layers that are equally spent, Gran changes the upper one" {
-  expect ridden_by_gran(plans[8]).log.changes.map(change => change.position + 1) == [1, 2, 3]
+  changes = ridden_by_gran(plan_named("Second Helpings")).log.changes
+  expect changes.map(change => change.position + 1) == [1, 2, 3]
 }
 
 // Of all the surprise mixes, this is the one at which a search took longest to beat her.
 test "Gran can be beaten at five layers of crab apples, though only just" {
-  order = Market(Plan { ..surprise(1), stack: List.filled(5, crab) })
-  hurried = Market { ..order, opening_tick: order.gran_ticks - 1 }
-  expect play(hurried, (_, tick) => tick % 580 < 360).row.clear_count() == order.bottle_count
+  expect beats_gran(Market(Plan { ..surprise(1), stack: List.filled(5, crab) }), 360, 220)
 }
