@@ -1,9 +1,7 @@
 import test_tabs { BrowserTab, css, wait }
-import ./helpers { open_game }
+import ./helpers { is_pedal_down, ledger, open_game, open_on_phone, open_small_game, pedal, tile }
 
 with test_tabs
-
-fn is_pedal_down(tab: BrowserTab) -> Bool { tab.count(css(".pedal.held")) == 1 }
 
 test "the pedal is down for as long as Space is" {
   tab = open_game()
@@ -37,11 +35,7 @@ test "the pedal comes up when the pointer is let go somewhere else" {
 
 test "with two fingers on it, the pedal stays down until both are gone" {
   set_time_limit(2m)
-  tab = test_tabs.open_blank_tab()
-  tab.add_touch_screen()
-  tab.resize(390, 760)
-  tab.visit("/")
-  tab.set_frame_rate(10)
+  tab = open_on_phone()
   tab.finger_down("Hold to pedal", 20.0, 20.0, finger: 1)
   tab.finger_down("Hold to pedal", 90.0, 20.0, finger: 2)
   tab.finger_up(finger: 1)
@@ -62,7 +56,7 @@ test "muting is remembered, and M undoes it" {
 
 test "a button's tooltip is back once the player stops riding" {
   tab = open_game()
-  helpers.pedal(tab, 500ms)
+  pedal(tab, 500ms)
   tab.press("p")
   tab.hover("Mute")
   wait(1s)
@@ -71,7 +65,7 @@ test "a button's tooltip is back once the player stops riding" {
 
 test "the help pauses the game, and closes again" {
   tab = open_game()
-  helpers.pedal(tab, 500ms)
+  pedal(tab, 500ms)
   tab.click("How to play")
   expect tab.is_visible("Reading the stack")
   tab.click("Got it")
@@ -80,26 +74,26 @@ test "the help pauses the game, and closes again" {
 
 test "no key sets the press going behind a dialog" {
   set_time_limit(2m)
-  tab = helpers.open_small_game()
+  tab = open_small_game()
   tab.focus("Hold to pedal")
   tab.key_down("enter")
   tab.key_down("space")
   wait(1s)
   tab.click(each("Markets", "How to play"))
-  stopped = helpers.ledger(tab)
+  stopped = ledger(tab)
 
   // The keys that were pedaling are still down.
   for key in ["enter", "space"] { tab.key_repeat(key) }
   for key in ["p", "r"] {
     tab.press(key)
     wait(500ms)
-    expect helpers.ledger(tab) == stopped and stopped[1] > 0
+    expect ledger(tab) == stopped and stopped[1] > 0
   }
 }
 
 test "whatever was holding the pedal when a dialog opened, letting it go changes nothing" {
   set_time_limit(3m)
-  tab = helpers.open_small_game()
+  tab = open_small_game()
   tab.focus("Hold to pedal")
   hand = each("space", "enter", "pointer")
   if hand == "pointer" {
@@ -123,7 +117,7 @@ test "whatever was holding the pedal when a dialog opened, letting it go changes
 
   wait(1s)
   expect tab.screen() == shown
-  expect tab.count(css("dialog")) == 1 and helpers.ledger(tab)[1] > 0
+  expect tab.count(css("dialog")) == 1 and ledger(tab)[1] > 0
 }
 
 // Clicks once in one tab and twice in the other, and expects them to show the same.
@@ -143,8 +137,8 @@ test "a double click on a card or in a dialog does just what one click does" {
   for tab in [once, twice] { tab.resize(width, height) }
   click_in_both(once, twice, ["Watch Gran do it", "Pause", "Carry on", "My turn"])
   click_in_both(once, twice, ["How to play", "Got it", "Markets", "Close"])
-  click_in_both(once, twice, ["Markets", css(".tile strong", text: "Rag Market")])
-  click_in_both(once, twice, ["Markets", css(".tile strong", text: "First Pressing")])
+  click_in_both(once, twice, ["Markets", tile("Rag Market")])
+  click_in_both(once, twice, ["Markets", tile("First Pressing")])
   for tab in [once, twice] { tab.key_down("space") }
   wait(8s)
   for tab in [once, twice] { tab.key_up("space") }
@@ -187,6 +181,6 @@ test "on a phone, held either way, the page fits and the pedal is on the screen"
 
 test "clicking and typing at random breaks nothing" {
   set_time_limit(3m)
-  tab = helpers.open_small_game()
+  tab = open_small_game()
   tab.run_random_steps(40)
 }

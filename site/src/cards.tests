@@ -1,17 +1,17 @@
 import random
 import test_tabs { BrowserTab, css, role, wait }
-import ./helpers { ledger, open_small_game, pedal, play_round, progress }
+import ./helpers {
+  clock, drops, heading, ledger, open_game, open_small_game, pedal, pick, play_round, progress,
+  stars_won,
+}
 import ./rules/layer { Layer }
 import ./rules/market { Market }
 import ./rules/playing { market_named, plans_with_a_cart, play, press_at }
 
 with test_tabs
 
-fn heading(tab: BrowserTab) -> List<Text> { tab.texts(css(".note h2")) }
-
-fn figures(tab: BrowserTab) -> List<Text> { tab.texts(css(".results li strong")) }
-
-fn stars(tab: BrowserTab) -> Int { tab.count(role(:img, "Star won")) }
+// What the result's card shows beside each of its three goals.
+fn goal_figures(tab: BrowserTab) -> List<Text> { tab.texts(css(".results li strong")) }
 
 test "the order is shown until the first push" {
   tab = open_small_game()
@@ -32,13 +32,13 @@ test "a good rhythm wins three stars, and Enter goes on to the next market" {
     ticks += 1
   }
 
-  expect heading(tab) == ["The row is full!"] and stars(tab) == 3
-  expect figures(tab) == ["3 of 3", "3 of 3", "{ticks / 100}.{(ticks % 100).zero_pad(2)} s"]
+  expect heading(tab) == ["The row is full!"] and stars_won(tab) == 3
+  expect goal_figures(tab) == ["3 of 3", "3 of 3", "{ticks / 100}.{(ticks % 100).zero_pad(2)} s"]
   expect tab.is_visible("And beat Gran's 21.77 s") and tab.is_visible("Time to spare")
 
   // Someone who's still pedaling doesn't lose the result.
   tab.press("space")
-  expect stars(tab) == 3
+  expect stars_won(tab) == 3
 
   tab.press("enter")
   expect heading(tab) == ["Russet Fair"] and ledger(tab) == [92_000, 0, 0, 92_000]
@@ -48,7 +48,7 @@ test "strokes that go into the red fill the row, but cloud it" {
   set_time_limit(2m)
   tab = open_small_game()
   play_round(tab, 3400ms, 2500ms)
-  expect stars(tab) == 1 and figures(tab)[..2] == ["3 of 3", "1 of 3"]
+  expect stars_won(tab) == 1 and goal_figures(tab)[..2] == ["3 of 3", "1 of 3"]
   expect tab.has_text(css(".lesson"), "lets pulp into the bottle")
 }
 
@@ -56,16 +56,16 @@ test "never letting go ends on the floor, and trying again brings fresh pulp" {
   set_time_limit(2m)
   tab = open_small_game()
   pedal(tab, 15s)
-  expect heading(tab) == ["Too much on the floor"] and stars(tab) == 0
-  expect figures(tab) == ["1 of 3", "1 of 3", "unfinished"]
+  expect heading(tab) == ["Too much on the floor"] and stars_won(tab) == 0
+  expect goal_figures(tab) == ["1 of 3", "1 of 3", "unfinished"]
   expect not tab.is_visible("Next market")
   tab.click("Try again")
   expect heading(tab) == ["First Pressing"] and ledger(tab) == [75_000, 0, 0, 75_000]
 }
 
-fn expect_lost_to_the_floor(tab: BrowserTab, clock: Str, drops: [Int]) {
-  expect heading(tab) == ["Too much on the floor"] and stars(tab) == 0
-  expect progress(tab)[1] == clock and ledger(tab)[..3] == drops
+fn expect_lost_to_the_floor(tab: BrowserTab, time_left: Str, at_end: [Int]) {
+  expect heading(tab) == ["Too much on the floor"] and stars_won(tab) == 0
+  expect clock(tab) == time_left and drops(tab) == at_end
 }
 
 test "after bursting every cloth, the player is told so and gets the result two seconds later" {
@@ -83,8 +83,7 @@ test "after bursting every cloth, the player is told so and gets the result two 
 test "the coach doesn't urge on a player whose whole cloths hold too little" {
   set_time_limit(2m)
   tab = open_small_game()
-  tab.click("Markets")
-  tab.click(css(".tile strong", text: "Harvest Home"))
+  pick(tab, "Harvest Home")
   pedal(tab, 4100ms)
   wait(1900ms)
   expect heading(tab).is_empty() and tab.is_visible("Too little is left to fill the row.")
@@ -150,7 +149,7 @@ test "an Enter that's still down from pedaling doesn't dismiss the result" {
 }
 
 test "a double click on Watch Gran shows Gran, and doesn't take the bicycle from her" {
-  tab = helpers.open_game()
+  tab = open_game()
   tab.double_click("Watch Gran do it")
   wait(1s)
   expect heading(tab) == ["“Push…”"]
@@ -158,7 +157,7 @@ test "a double click on Watch Gran shows Gran, and doesn't take the bicycle from
 
 test "Second Helpings' card and the help both explain the cart" {
   tab = open_small_game()
-  helpers.pick(tab, "Second Helpings")
+  pick(tab, "Second Helpings")
   expect tab.has_text(css(".note"), "The cart has fresh layers. Mark a tired one")
   tab.click("How to play")
   expect tab.has_text(css("dialog"), "it's changed for the next in the cart")
@@ -200,7 +199,7 @@ expect lose_with([(3300, 1)], 0) == (78_107, 12_276, on_tired_pulp)
 test "a player who throws out two full layers and loses is told to press them drier" {
   set_time_limit(3m)
   tab = open_small_game()
-  helpers.pick(tab, "Second Helpings")
+  pick(tab, "Second Helpings")
   pedal(tab, 100ms)
   for (delay, key) in [(400ms, "1"), (2500ms, "2")] {
     wait(delay)

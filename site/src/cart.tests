@@ -1,6 +1,9 @@
 // Changing a layer, as the player does it.
 import test_tabs { BrowserTab, css, role, wait }
-import ./helpers { ledger, open_on_phone, open_small_game, pedal, pick, progress }
+import ./helpers {
+  best_at, clock, coach_says, drops, heading, is_pedal_down, open_on_phone, open_small_game, pedal,
+  pick, progress, stars_won,
+}
 
 with test_tabs
 
@@ -9,11 +12,6 @@ fn open_at(market: Str) -> BrowserTab {
   pick(tab, market)
   tab
 }
-
-// The drops in the pulp, bottled and spilled.
-fn drops(tab: BrowserTab) -> List<Int> { ledger(tab)[..3] }
-
-fn coach_says(tab: BrowserTab) -> Text { tab.texts(css(".coach")).join("") }
 
 fn buttons(tab: BrowserTab) -> List<Text> { tab.texts(css(".layer-buttons button")) }
 
@@ -103,7 +101,7 @@ test "two changes follow each other under a held pedal, a pause holds them, and 
   }
 
   wait(1s)
-  expect drops(tab) == [128_166, 8716, 46_118] and progress(tab)[1] == "65 s"
+  expect drops(tab) == [128_166, 8716, 46_118] and clock(tab) == "65 s"
   expect coach_says(tab) == "Changing layer 1 for a fresh Russet."
   wait(100ms)
   expect coach_says(tab) == "The pulp has opened up. Pedal!"
@@ -161,13 +159,12 @@ test "three changes win three stars at Second Helpings, which are kept over a re
     wait(1500ms)
   }
 
-  expect tab.count(role(:img, "Star won")) == 3 and tab.is_visible("53.98 s")
+  expect stars_won(tab) == 3 and tab.is_visible("53.98 s")
   expect drops(tab) == [51_900, 80_000, 43_100]
   expect marked(tab) == [] and cart(tab) == [] and tab.is_visible("Empty cart")
   tab.reload()
   tab.click("Markets")
-  expect tab.count(css("li:nth-child(9) .won")) == 3 and tab.is_visible("3 of 36 stars")
-  expect tab.texts(css(".tile small"))[8] == "53.98 s"
+  expect best_at(tab, "Second Helpings") == (3, "53.98 s") and tab.is_visible("3 of 36 stars")
 }
 
 test "the cart shows what's coming, in order and with its patches" {
@@ -204,14 +201,14 @@ test "on a phone held either way, one finger marks a layer while another pedals"
   // That leaves time for the change, and then for a second of pedaling.
   tab.finger_down(button(1), 20.0, 20.0)
   wait(3s)
-  expect drops(tab)[1] == 22_371 and tab.count(css(".pedal.held")) == 0
+  expect drops(tab)[1] == 22_371 and not is_pedal_down(tab)
 }
 
 test "a layer's button neither starts a round nor ends a pause or Gran's turn" {
   set_time_limit(2m)
   tab = open_on_phone()
   pick(tab, "Second Helpings")
-  for (step, heading) in [
+  for (step, title) in [
     ("", "Second Helpings"), ("Watch Gran do it", "“Push…”"), ("Pause", "Paused"),
   ] {
     if step != "" { tab.click(step) }
@@ -220,7 +217,7 @@ test "a layer's button neither starts a round nor ends a pause or Gran's turn" {
     tab.press("2")
     wait(500ms)
     tab.finger_up()
-    expect tab.texts(css(".note h2")) == [heading] and marked(tab) == []
+    expect heading(tab) == [title] and marked(tab) == []
   }
 }
 

@@ -1,5 +1,5 @@
 import test_tabs { BrowserTab, css, wait }
-import ./helpers { ledger, open_small_game, pedal }
+import ./helpers { ledger, open_small_game, pedal, pick }
 
 with test_tabs
 
@@ -27,7 +27,7 @@ test "the chart shows each stroke, and where the player and Gran finished" {
 test "the chart shows when each change ran and which layer it was, and no pedaling in one" {
   set_time_limit(2m)
   tab = open_small_game()
-  helpers.pick(tab, "Barrow Fair")
+  pick(tab, "Barrow Fair")
   tab.key_down("space")
   tab.press("3")
   wait(1s)

@@ -1,5 +1,5 @@
 import test_tabs { css, wait }
-import ./helpers { ledger, open_small_game, pedal, progress }
+import ./helpers { clock, is_pedal_down, ledger, open_small_game, pedal, progress }
 
 with test_tabs
 
@@ -40,7 +40,7 @@ test "a cloth can't burst while the tab is hidden, and the key that was down is 
   wait(2s)
   tab.click("Carry on")
   wait(3s)
-  expect ledger(tab)[2] == 0 and tab.count(css(".pedal.held")) == 0
+  expect ledger(tab)[2] == 0 and not is_pedal_down(tab)
 }
 
 test "Gran fills the row in her own time, and then hands over fresh pulp" {
@@ -48,9 +48,9 @@ test "Gran fills the row in her own time, and then hands over fresh pulp" {
   tab = open_small_game()
   tab.click("Watch Gran do it")
   wait(1s)
-  expect tab.is_visible("“Push…”") and tab.count(css(".pedal.held")) == 1
+  expect tab.is_visible("“Push…”") and is_pedal_down(tab)
   wait(2s)
-  expect tab.is_visible("“…and let it breathe.”") and tab.count(css(".pedal.held")) == 0
+  expect tab.is_visible("“…and let it breathe.”") and not is_pedal_down(tab)
   wait(19s)
   expect tab.has_text(css(".note"), "Gran filled the row in 21.77 s, without hurrying.")
   tab.click("My turn")
@@ -101,10 +101,10 @@ test "whoever is riding, and however and whenever the game is stopped, it can be
       }
 
       wait(1s)
-      expect tab.is_visible("Carry on") and progress(tab)[1] == "37 s"
+      expect tab.is_visible("Carry on") and clock(tab) == "37 s"
       tab.press("p")
       wait(1200ms)
-      expect progress(tab)[1] == "36 s"
+      expect clock(tab) == "36 s"
     }
   }
 }

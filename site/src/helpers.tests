@@ -1,5 +1,5 @@
 // Steps and readings that the page tests share.
-import test_tabs { BrowserTab, TestColor, css, open_tab, wait }
+import test_tabs { BrowserTab, TestColor, css, open_tab, role, wait }
 import ./scene/layout { Layout }
 import ./scene/paint { at }
 
@@ -28,9 +28,18 @@ pub fn open_on_phone(width: Int = 390, height: Int = 760) -> BrowserTab {
   tab
 }
 
-pub fn pick(tab: BrowserTab, name: Str) {
+// A market's button in the list of markets.
+pub fn tile(market: Str) -> Text { css(".tile", showing: market) }
+
+pub fn pick(tab: BrowserTab, market: Str) {
   tab.click("Markets")
-  tab.click(css(".tile strong", text: name))
+  tab.click(tile(market))
+}
+
+// The stars and the time that the list of markets shows for one of them. The list has to be open.
+pub fn best_at(tab: BrowserTab, market: Str) -> (Int, Text) {
+  position = tab.texts(css(".tile strong")).find(market) else panic("there's no such market")
+  (tab.count(css("li:nth-child({position + 1}) .won")), tab.texts(css(".tile small"))[position])
 }
 
 pub fn pedal(tab: BrowserTab, time: Duration) {
@@ -54,12 +63,31 @@ pub fn ledger(tab: BrowserTab) -> List<Int> {
     .map(text => text.replace(",", "").to_int() else panic("not a number"))
 }
 
+// The drops in the pulp, bottled and spilled.
+pub fn drops(tab: BrowserTab) -> List<Int> { ledger(tab)[..3] }
+
 // The bottles that are full, and the time that's left.
 pub fn progress(tab: BrowserTab) -> List<Text> { tab.texts(css(".progress dd")) }
 
+pub fn clock(tab: BrowserTab) -> Text { progress(tab)[1] }
+
+pub fn coach_says(tab: BrowserTab) -> Text { tab.texts(css(".coach")).join("") }
+
+pub fn is_pedal_down(tab: BrowserTab) -> Bool { tab.count(css(".pedal.held")) == 1 }
+
+pub fn is_hurried(tab: BrowserTab) -> Bool { tab.attribute("Hurry", "aria-pressed") == "true" }
+
+// The heading of the card that's showing, if there is one.
+pub fn heading(tab: BrowserTab) -> List<Text> { tab.texts(css(".note h2")) }
+
+pub fn has_result(tab: BrowserTab) -> Bool { tab.count(css(".results")) == 1 }
+
+// How many stars the result's card shows as won.
+pub fn stars_won(tab: BrowserTab) -> Int { tab.count(role(:img, "Star won")) }
+
 // Keeps up a rhythm until the round is over.
 pub fn play_round(tab: BrowserTab, on: Duration, off: Duration) {
-  while tab.count(css(".results")) == 0 {
+  while not has_result(tab) {
     pedal(tab, on)
     wait(off)
   }

@@ -1,6 +1,9 @@
 // The Hurry switch, as the player uses it. The waits here are in real time.
 import test_tabs { BrowserTab, TestColor, css, role, wait }
-import ./helpers { ledger, open_small_game, pedal, pick, progress }
+import ./helpers {
+  best_at, clock, color_in_scene, drops, has_result, is_hurried, is_pedal_down, open_on_phone,
+  open_small_game, pedal, pick, stars_won,
+}
 
 with test_tabs
 
@@ -10,19 +13,12 @@ fn open_hurried() -> BrowserTab {
   tab
 }
 
-// The drops in the pulp, bottled and spilled.
-fn drops(tab: BrowserTab) -> List<Int> { ledger(tab)[..3] }
-
-fn clock(tab: BrowserTab) -> Text { progress(tab)[1] }
-
-fn is_on(tab: BrowserTab) -> Bool { tab.attribute("Hurry", "aria-pressed") == "true" }
-
 test "H doesn't start the clock, which then runs at twice the speed" {
   set_time_limit(2m)
   tab = open_hurried()
   tab.set_frame_rate(each(10, 20, 50))
   wait(1700ms)
-  expect is_on(tab) and clock(tab) == "37 s" and tab.is_visible("Watch Gran do it")
+  expect is_hurried(tab) and clock(tab) == "37 s" and tab.is_visible("Watch Gran do it")
   pedal(tab, 1s)
   wait(1s)
   expect clock(tab) == "33 s" and drops(tab) == [65_334, 9666, 0]
@@ -78,13 +74,13 @@ test "Gran is hurried too, her time is by the round's clock, and Hurry outlasts 
 
   tab.click("My turn")
   pedal(tab, 1s)
-  expect is_on(tab) and clock(tab) == "81 s"
+  expect is_hurried(tab) and clock(tab) == "81 s"
   tab.press("r")
   pedal(tab, 1s)
-  expect is_on(tab) and clock(tab) == "81 s"
+  expect is_hurried(tab) and clock(tab) == "81 s"
   pick(tab, "First Pressing")
   pedal(tab, 1s)
-  expect is_on(tab) and clock(tab) == "35 s"
+  expect is_hurried(tab) and clock(tab) == "35 s"
 }
 
 test "a hurried win earns its stars and is kept over a reload, but Hurry isn't" {
@@ -96,14 +92,14 @@ test "a hurried win earns its stars and is kept over a reload, but Hurry isn't" 
   }
 
   pedal(tab, 1100ms)
-  expect tab.count(css(".results")) == 0
+  expect not has_result(tab)
   wait(100ms)
-  expect tab.count(role(:img, "Star won")) == 3 and tab.is_visible("20.36 s")
+  expect stars_won(tab) == 3 and tab.is_visible("20.36 s")
   expect drops(tab) == [44_991, 30_000, 9]
   tab.reload()
   expect tab.attribute("Hurry", "aria-pressed") == "false"
   tab.click("Markets")
-  expect tab.texts(css(".tile small"))[0] == "20.36 s" and tab.is_visible("3 of 36 stars")
+  expect best_at(tab, "First Pressing") == (3, "20.36 s") and tab.is_visible("3 of 36 stars")
 }
 
 test "H doesn't end a pause" {
@@ -116,9 +112,9 @@ test "H doesn't end a pause" {
   expect tab.is_visible("Carry on") and clock(tab) == "35 s"
   tab.press("p")
   wait(17_400ms)
-  expect tab.count(css(".results")) == 0
+  expect not has_result(tab)
   wait(100ms)
-  expect tab.count(css(".results")) == 1 and clock(tab) == "0 s" and drops(tab)[1] == 3954
+  expect has_result(tab) and clock(tab) == "0 s" and drops(tab)[1] == 3954
 }
 
 test "in a hurry the warning still lasts a real second and a half" {
@@ -137,7 +133,7 @@ test "in a hurry the warning still lasts a real second and a half" {
 // The colors round the bicycle's crank, where the rider's feet go.
 fn pedals(tab: BrowserTab) -> List<TestColor> {
   [-470.0, -458.0, -446.0, -434.0, -422.0].flat_map(
-    x => [-76.0, -64.0, -52.0, -40.0, -28.0].map(y => helpers.color_in_scene(tab, x, y))
+    x => [-76.0, -64.0, -52.0, -40.0, -28.0].map(y => color_in_scene(tab, x, y))
   )
 }
 
@@ -160,7 +156,7 @@ test "in a hurry, a result's buttons still wait for a real second" {
   set_time_limit(2m)
   tab = open_hurried()
   pedal(tab, 3s)
-  expect test_tabs.becomes_true(2s, () => tab.count(css(".results")) == 1)
+  expect test_tabs.becomes_true(2s, () => has_result(tab))
   for (delay, is_shown) in [(900ms, true), (200ms, false)] {
     wait(delay)
     tab.press("enter")
@@ -171,16 +167,16 @@ test "in a hurry, a result's buttons still wait for a real second" {
 test "on a phone, a tap on Hurry turns it on, and neither pedals nor starts the clock" {
   set_time_limit(2m)
   (width, height) = each((320, 568), (390, 760), (568, 320))
-  tab = helpers.open_on_phone(width: width, height: height)
+  tab = open_on_phone(width: width, height: height)
   tab.finger_down("Hurry", 10.0, 10.0)
   wait(300ms)
-  expect tab.count(css(".pedal.held")) == 0
+  expect not is_pedal_down(tab)
   tab.finger_up()
   wait(2s)
-  expect is_on(tab) and clock(tab) == "37 s" and drops(tab) == [75_000, 0, 0]
+  expect is_hurried(tab) and clock(tab) == "37 s" and drops(tab) == [75_000, 0, 0]
   expect tab.is_visible("Watch Gran do it")
   tab.tap("Hurry")
-  expect not is_on(tab)
+  expect not is_hurried(tab)
 }
 
 test "the key and the button work wherever Mute's do, and change nothing else" {
@@ -205,7 +201,7 @@ test "the key and the button work wherever Mute's do, and change nothing else" {
   expect tab.count(css(".tools [aria-pressed=true]")) == (if place == "dialog" { 0 } else { 2 })
   if place != "dialog" {
     tab.click("Hurry")
-    expect not is_on(tab)
+    expect not is_hurried(tab)
   }
 
   expect tab.texts(css(".note, .coach, dd, .held, dialog h2")) == shown
@@ -214,7 +210,7 @@ test "the key and the button work wherever Mute's do, and change nothing else" {
 test "the help tells of Hurry, even on a phone, which has no list of keys" {
   set_time_limit(2m)
   has_keys = each(true, false)
-  tab = if has_keys { open_small_game() } else { helpers.open_on_phone() }
+  tab = if has_keys { open_small_game() } else { open_on_phone() }
   tab.click("How to play")
   expect tab.has_text(css("dialog"), "Hurry, along the top, plays a round at twice the speed")
   expect tab.is_visible("H") == has_keys

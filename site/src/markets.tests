@@ -1,5 +1,5 @@
 import test_tabs { BrowserTab, css, role, wait }
-import ./helpers { ledger, open_small_game, pedal, pick, play_round, progress }
+import ./helpers { best_at, has_result, ledger, open_small_game, pedal, pick, play_round, progress }
 
 with test_tabs
 
@@ -21,7 +21,7 @@ test "a win is kept even if the player starts over before another frame is drawn
   set_time_limit(2m)
   tab = open_small_game()
   var frame = 0
-  while tab.count(css(".results")) == 0 {
+  while not has_result(tab) {
     if frame % 45 == 0 { tab.key_down("space") }
     if frame % 45 == 25 { tab.key_up("space") }
     wait(100ms)
@@ -50,7 +50,8 @@ test "each market shows its own stars and time" {
   tab.store(:local, "records", saved)
   tab.click("Markets")
   expect times(tab).filter(time => time != "Not filled yet") == ["31.05 s", "47.00 s"]
-  expect tab.count(css("li:nth-child(2) .won")) == 2 and tab.count(css("li:nth-child(8) .won")) == 3
+  expect best_at(tab, "Russet Fair") == (2, "31.05 s")
+  expect best_at(tab, "Harvest Home") == (3, "47.00 s")
   expect tab.is_visible("5 of 36 stars")
 }
 
@@ -177,13 +178,13 @@ test "a surprise mix comes after Wassail" {
 }
 
 // A high-contrast theme takes the colors away, so this reads only the stars' shapes.
-fn stars(tab: BrowserTab) -> List<Text> { tab.texts(css(".tile .stars")) }
+fn tile_stars(tab: BrowserTab) -> List<Text> { tab.texts(css(".tile .stars")) }
 
 test "a market's stars are hollow until they're won, whether or not it's the current one" {
   set_time_limit(2m)
   tab = open_small_game()
   tab.click("Markets")
-  expect stars(tab) == List.filled(12, "☆☆☆")
+  expect tile_stars(tab) == List.filled(12, "☆☆☆")
   tab.click("Close")
   wait(600ms)
   play_round(tab, 2500ms, 2s)
@@ -191,7 +192,7 @@ test "a market's stars are hollow until they're won, whether or not it's the cur
     pick(tab, current)
     wait(600ms)
     tab.click("Markets")
-    expect stars(tab)[0] == "★★★" and stars(tab)[1..] == List.filled(11, "☆☆☆")
+    expect tile_stars(tab)[0] == "★★★" and tile_stars(tab)[1..] == List.filled(11, "☆☆☆")
     tab.click("Close")
   }
 }

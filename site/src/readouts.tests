@@ -1,9 +1,7 @@
 import test_tabs { BrowserTab, css, wait }
-import ./helpers { color_in_scene, is_cider, ledger, open_game, pedal, progress }
+import ./helpers { coach_says, color_in_scene, drops, is_cider, ledger, open_game, pedal, progress }
 
 with test_tabs
-
-fn coach_says(tab: BrowserTab) -> Text { tab.texts(css(".coach")).join("") }
 
 test "three layers of Pippin start with 75,000 drops, all in the pulp" {
   tab = open_game()
@@ -17,7 +15,7 @@ test "the ledger adds up all the way through a squeeze and a burst" {
   tab.key_down("space")
   for halves in 1..=14 {
     wait(500ms)
-    expect ledger(tab)[..3].sum() == 75_000 and ledger(tab)[3] == 75_000
+    expect drops(tab).sum() == 75_000 and ledger(tab)[3] == 75_000
     expect (coach_says(tab) == "Too little is left to fill the row.") == (9 <= halves <= 12)
   }
 

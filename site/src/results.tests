@@ -1,12 +1,10 @@
 // The second for which a result's buttons take no press.
 import test_tabs { BrowserTab, becomes_true, css, role, wait }
-import ./helpers { ledger, open_on_phone, open_small_game, pedal }
+import ./helpers {
+  best_at, has_result, heading, ledger, open_on_phone, open_small_game, pedal, stars_won,
+}
 
 with test_tabs
-
-fn heading(tab: BrowserTab) -> List<Text> { tab.texts(css(".note h2")) }
-
-fn has_result(tab: BrowserTab) -> Bool { tab.count(css(".results")) == 1 }
 
 // Returns at the moment that the result appears.
 fn wait_for_result(tab: BrowserTab) {
@@ -41,7 +39,7 @@ test "the next push on Enter leaves a win on the screen, and a later one goes on
   tab.key_up("enter")
   tab.press("enter")
   expect heading(tab) == ["The row is full!"]
-  expect tab.count(role(:img, "Star won")) == 3 and tab.is_visible("20.54 s")
+  expect stars_won(tab) == 3 and tab.is_visible("20.54 s")
   wait(2s)
   tab.press("enter")
   expect heading(tab) == ["Russet Fair"]
@@ -89,8 +87,7 @@ test "R starts over at once after a win, which has been saved" {
   tab.press("r")
   expect heading(tab) == ["First Pressing"] and ledger(tab) == [75_000, 0, 0, 75_000]
   tab.click("Markets")
-  expect tab.count(css("li:nth-child(1) .won")) == 3
-  expect tab.texts(css(".tile small"))[0] == "20.54 s"
+  expect best_at(tab, "First Pressing") == (3, "20.54 s")
 }
 
 type Hand = enter | mouse | finger
@@ -140,7 +137,7 @@ test "however a round ends, no button takes a press for a second, and then Enter
   }
 
   buttons: List<Text> = if is_won { ["Next market", "Try again"] } else { ["Try again"] }
-  (card, drops) = (tab.texts(css(".results")), ledger(tab))
+  (card, at_end) = (tab.texts(css(".results")), ledger(tab))
   expect heading(tab) == [ending]
 
   // These are the first and the last millisecond of the wait.
@@ -149,7 +146,7 @@ test "however a round ends, no button takes a press for a second, and then Enter
     for button in buttons {
       for hand in Hand.all {
         hand.press(tab, button)
-        expect tab.texts(css(".results")) == card and ledger(tab) == drops
+        expect tab.texts(css(".results")) == card and ledger(tab) == at_end
         expect tab.is_focused(buttons[0])
       }
     }

@@ -1,6 +1,6 @@
 import test_tabs { wait }
 import ./cues
-import ./helpers { open_small_game, pedal }
+import ./helpers { open_small_game, pedal, pick }
 import ./rules/playing { market_named }
 import ./rules/round { Round }
 
@@ -67,7 +67,7 @@ test "through a win and a loss, each frame plays just the notes that its cues ca
 test "a change of layer is heard, unless the game is muted" {
   set_time_limit(2m)
   tab = open_small_game()
-  helpers.pick(tab, "Second Helpings")
+  pick(tab, "Second Helpings")
   is_silent = each(false, true)
   if is_silent { tab.press("m") }
   for key in ["space", "1"] { tab.press(key) }
@@ -78,7 +78,7 @@ test "a change of layer is heard, unless the game is muted" {
 test "a hurried change of layer has the same notes, at the same pitch" {
   set_time_limit(2m)
   tab = open_small_game()
-  helpers.pick(tab, "Second Helpings")
+  pick(tab, "Second Helpings")
   for key in ["h", "space", "1"] { tab.press(key) }
   wait(1s)
   expect notes_played() == notes_of(:layer_out) + notes_of(:layer_in)

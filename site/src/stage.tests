@@ -1,6 +1,8 @@
 // These tests read the canvas back, a pixel at a time.
 import test_tabs { BrowserTab, TestColor, css, wait }
-import ./helpers { color_in_scene, is_cider, ledger, open_game, open_small_game, pedal }
+import ./helpers {
+  color_in_scene, drops, is_cider, ledger, open_game, open_small_game, pedal, pick,
+}
 import ./rules/cloth { Cloth }
 import ./rules/playing { press_at }
 import ./rules/press { Press }
@@ -85,8 +87,7 @@ test "a puddle appears only once juice has been spilled" {
 
 test "only the layer that's over its own limit turns red, and it's drawn past its peg" {
   tab = open_game()
-  tab.click("Markets")
-  tab.click(css(".tile strong", text: "Rag Market"))
+  pick(tab, "Rag Market")
   tab.key_down("space")
   wait(2600ms)
 
@@ -185,8 +186,7 @@ fn layout_of(tab: BrowserTab) -> Layout {
 // press that has run ten beats more than the last, and each cloth has to be red before it bursts.
 fn watch_five_bursts(tab: BrowserTab, frames_a_second: Int, is_hurried: Bool = false) {
   if is_hurried { tab.press("h") }
-  tab.click("Markets")
-  tab.click(css(".tile strong", text: "Harvest Home"))
+  pick(tab, "Harvest Home")
 
   // A tab draws at the end of any wait too. The page is 300 ms old, and starting on a whole second
   // makes that the same frame as the one that's due.
@@ -203,7 +203,7 @@ fn watch_five_bursts(tab: BrowserTab, frames_a_second: Int, is_hurried: Bool = f
       if is_hurried and not press.is_tearing() { press.tick(true) }
     }
 
-    expect ledger(tab)[..3] == [press.drops_in_pulp(), press.row.drops(), press.spilled]
+    expect drops(tab) == [press.drops_in_pulp(), press.row.drops(), press.spilled]
 
     looks = looks_on(tab, layout, press)
     expect looks == press.layers.map(layer => due_look(layer.cloth))
@@ -238,8 +238,7 @@ test "in a hurry too, each of five cloths is seen in red in 14 frames before it 
 test "in any window, the tearing cloths are on the screen with nothing over them" {
   set_time_limit(3m)
   tab = open_small_game()
-  tab.click("Markets")
-  tab.click(css(".tile strong", text: "Harvest Home"))
+  pick(tab, "Harvest Home")
   tab.key_down("space")
   wait(3500ms)
   var press = press_at("Harvest Home")
@@ -280,8 +279,7 @@ test "on an upright phone, each of five layers has its own pegs and its own coun
   set_time_limit(2m)
   tab = open_game()
   tab.resize(390, 760)
-  tab.click("Markets")
-  tab.click(css(".tile strong", text: "Harvest Home"))
+  pick(tab, "Harvest Home")
   var press = press_at("Harvest Home")
 
   // The third cloth is the patched one.
@@ -324,7 +322,7 @@ test "the mark shows on its own layer, and hides neither a red cloth nor its peg
   tab = open_game()
   (width, height) = each((1280, 800), (390, 760))
   tab.resize(width, height)
-  helpers.pick(tab, "Second Helpings")
+  pick(tab, "Second Helpings")
   tab.key_down("space")
   wait(1s)
   tab.press("3")
@@ -345,7 +343,7 @@ test "the mark shows on its own layer, and hides neither a red cloth nor its peg
 test "in a change the old layer goes out to the left, and the fresh one comes in from the right" {
   set_time_limit(2m)
   tab = open_game()
-  helpers.pick(tab, "Second Helpings")
+  pick(tab, "Second Helpings")
   for key in ["space", "2"] { tab.press(key) }
 
   // Whether there's pulp at the left of that layer's place, near its middle and at its right.

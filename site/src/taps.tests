@@ -1,6 +1,8 @@
 // A tap by one finger while another is down, for which a browser sends no click.
 import test_tabs { BoundingBox, BrowserTab, css, wait }
-import ./helpers { ledger, open_on_phone, progress }
+import ./helpers {
+  clock, heading, is_hurried, is_pedal_down, ledger, open_on_phone, pedal, pick, tile,
+}
 
 with test_tabs
 
@@ -20,8 +22,6 @@ fn open_with_thumb_down() -> BrowserTab {
   tab
 }
 
-fn is_hurried(tab: BrowserTab) -> Bool { tab.attribute("Hurry", "aria-pressed") == "true" }
-
 test "a second finger turns Hurry on, and the push goes on" {
   set_time_limit(2m)
   tab = open_with_thumb_down()
@@ -30,7 +30,7 @@ test "a second finger turns Hurry on, and the push goes on" {
   tab.finger_up(finger: thumb)
   expect is_hurried(tab)
   wait(2s)
-  expect is_hurried(tab) and progress(tab)[1] == "31 s" and ledger(tab)[..2] == [65_334, 9666]
+  expect is_hurried(tab) and clock(tab) == "31 s" and ledger(tab)[..2] == [65_334, 9666]
   tab.tap("Hurry")
   expect not is_hurried(tab)
 }
@@ -51,8 +51,8 @@ test "a second finger starts over, and the thumb that's still down doesn't start
   tab = open_with_thumb_down()
   tap_with_finger(tab, "Start over")
   wait(2s)
-  expect tab.texts(css(".note h2")) == ["First Pressing"]
-  expect ledger(tab)[0] == 75_000 and progress(tab)[1] == "37 s"
+  expect heading(tab) == ["First Pressing"]
+  expect ledger(tab)[0] == 75_000 and clock(tab) == "37 s"
 }
 
 const tools = ["Hurry", "Mute", "Pause", "Start over", "Markets", "How to play"]
@@ -132,21 +132,21 @@ test "under a thumb, each button on a card or in a dialog takes a tap, and a dou
   is_double = each(false, true)
   tab.finger_down(css("canvas"), 20.0, 20.0, finger: thumb)
   wait(8s)
-  for (tool, target, heading) in [
+  for (tool, target, title) in [
     ("", "Try again", "First Pressing"),
     ("", "Watch Gran do it", "“Push…”"),
     ("Pause", "Carry on", "“Push…”"),
     ("", "My turn", "First Pressing"),
     ("How to play", "Got it", "First Pressing"),
     ("Markets", "Close", "First Pressing"),
-    ("Markets", css("li:nth-child(2) .tile"), "Russet Fair"),
+    ("Markets", tile("Russet Fair"), "Russet Fair"),
     ("Markets", "Surprise mix", "Surprise Mix"),
   ] {
     if tool != "" { tap_with_finger(tab, tool) }
     wait(300ms)
     if is_double { double_tap(tab, target) } else { tap_with_finger(tab, target) }
     wait(600ms)
-    expect tab.texts(css(".note h2, dialog h2")) == [heading]
+    expect tab.texts(css(".note h2, dialog h2")) == [title]
   }
 }
 
@@ -156,7 +156,7 @@ test "once the thumb has gone, a lone tap works in the dialog that a second fing
   tap_with_finger(tab, "Markets")
   tab.finger_up(finger: thumb)
   wait(600ms)
-  tab.tap(css("li:nth-child(2) .tile"))
+  tab.tap(tile("Russet Fair"))
   wait(600ms)
   expect tab.texts(css(".note h2, dialog h2")) == ["Russet Fair"]
 }
@@ -174,7 +174,7 @@ test "a second finger that wobbles on its button still presses it" {
   tab.finger_down("Hurry", 5.0, 5.0, finger: finger)
   tab.finger_move("Hurry", 30.0, 35.0, finger: finger)
   tab.finger_up(finger: finger)
-  expect is_hurried(tab) and tab.count(css(".pedal.held")) == 1
+  expect is_hurried(tab) and is_pedal_down(tab)
 }
 
 test "a finger that slides off a button, slides onto one or is interrupted presses nothing" {
@@ -194,7 +194,7 @@ test "a finger that slides off a button, slides onto one or is interrupted press
 test "a finger that was on Carry on doesn't set the press going behind a dialog" {
   set_time_limit(2m)
   tab = open_on_phone()
-  helpers.pedal(tab, 500ms)
+  pedal(tab, 500ms)
   tab.press("p")
   tab.finger_down("Carry on", 10.0, 10.0, finger: thumb)
   tap_with_finger(tab, "How to play")
@@ -206,7 +206,7 @@ test "a finger that was on Carry on doesn't set the press going behind a dialog"
 test "a second finger's double tap on Markets doesn't pick the market that appears under it" {
   set_time_limit(2m)
   tab = open_with_sound()
-  helpers.pick(tab, "Wassail")
+  pick(tab, "Wassail")
   wait(600ms)
   tab.finger_down("Hold to pedal", 20.0, 20.0, finger: thumb)
   wait(1s)
@@ -215,7 +215,7 @@ test "a second finger's double tap on Markets doesn't pick the market that appea
   tab.finger_up(finger: finger)
 
   spot = BoundingBox { x: button.x + 5.0, y: button.y + 40.0, width: 1.0, height: 1.0 }
-  expect tab.bounding_boxes(css(".tile")).any(tile => tile.overlaps(spot))
+  expect tab.bounding_boxes(css(".tile")).any(box => box.overlaps(spot))
   dialog = tab.bounding_box(css("dialog"))
   tab.finger_down(css("dialog"), spot.x - dialog.x, spot.y - dialog.y, finger: finger)
   tab.finger_up(finger: finger)

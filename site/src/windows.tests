@@ -1,6 +1,8 @@
 // How the page fits windows of every size.
 import test_tabs { BoundingBox, BrowserTab, css, wait }
-import ./helpers { open_game, pedal }
+import ./helpers {
+  has_result, heading, open_game, open_on_phone, open_small_game, pedal, pick, play_round,
+}
 import ./rules/season
 import ./scene/layout { Layout }
 import ./scene/paint { at }
@@ -34,8 +36,7 @@ test "in any window the picture has two fifths of the height, and nothing is cut
   tab = open_game()
 
   // Five layers have the longest figures.
-  tab.click("Markets")
-  tab.click(css(".tile strong", text: "Harvest Home"))
+  pick(tab, "Harvest Home")
   var misfits = List<(Int, Int)>()
   for width in widths {
     for height in heights {
@@ -57,8 +58,8 @@ test "in any window the picture has two fifths of the height, and nothing is cut
 // A touch screen has larger buttons than a mouse does.
 test "in any touch window, all six buttons along the top are inside it, and cover nothing" {
   set_time_limit(5m)
-  tab = helpers.open_on_phone()
-  helpers.pick(tab, "Harvest Home")
+  tab = open_on_phone()
+  pick(tab, "Harvest Home")
   var misfits = List<(Int, Int)>()
   for width in widths[..] + [390, 641, 767, 768] {
     for height in [170, 320, 447, 449, 511, 513, 568, 760] {
@@ -96,10 +97,10 @@ test "on a phone on its side, the result and the help open at their headings" {
 
 test "from 270 pixels high, a card's heading, stars and buttons are seen without scrolling" {
   set_time_limit(5m)
-  tab = helpers.open_small_game()
+  tab = open_small_game()
   match each("won", "too late", "spilled", "paused", "Gran's") {
-    "won" => helpers.play_round(tab, 2500ms, 2s)
-    "too late" => helpers.play_round(tab, 100ms, 37s)
+    "won" => play_round(tab, 2500ms, 2s)
+    "too late" => play_round(tab, 100ms, 37s)
     "spilled" => pedal(tab, 7s)
     "paused" => {
       pedal(tab, 1s)
@@ -123,7 +124,7 @@ test "from 270 pixels high, a card's heading, stars and buttons are seen without
 }
 
 fn open_with(is_touch: Bool, width: Int, height: Int) -> BrowserTab {
-  tab = if is_touch { helpers.open_on_phone() } else { open_game() }
+  tab = if is_touch { open_on_phone() } else { open_game() }
   tab.resize(width, height)
   tab
 }
@@ -153,9 +154,9 @@ test "on a small touch screen on its side, each order shows its market and Gran'
   set_time_limit(3m)
   tab = open_with(true, 568, 320)
   for plan in season.plans {
-    helpers.pick(tab, plan.name)
+    pick(tab, plan.name)
     wait(600ms)
-    expect tab.texts(css(".note h2")) == [plan.name] and shows(tab, ".note", "h2, button")
+    expect heading(tab) == [plan.name] and shows(tab, ".note", "h2, button")
   }
 }
 
@@ -176,12 +177,12 @@ test "from 320 by 320 up, each card shows its heading and buttons, and a result 
   // These have the longest words of their kinds.
   card = each("too late", "unsaved win", "order", "paused", "Gran's")
   match card {
-    "too late" => helpers.play_round(tab, 100ms, 37s)
+    "too late" => play_round(tab, 100ms, 37s)
     "unsaved win" => {
       tab.set_storage_full(true)
-      helpers.play_round(tab, 3400ms, 2500ms)
+      play_round(tab, 3400ms, 2500ms)
     }
-    "order" => helpers.pick(tab, "Second Helpings")
+    "order" => pick(tab, "Second Helpings")
     "paused" => {
       pedal(tab, 1s)
       tab.click("Pause")
@@ -194,7 +195,7 @@ test "from 320 by 320 up, each card shows its heading and buttons, and a result 
 
   // Most of these heights leave the picture just tall enough for a roomier style of card.
   var misfits = List<(Int, Int)>()
-  is_result = tab.count(css(".results")) == 1
+  is_result = has_result(tab)
   for width in [320, 427, 568, 609, 844, 897, 1280] {
     for height in [320, 414, 429, 449, 511, 512, 554, 569, 650, 665, 714, 729, 778, 793] {
       tab.resize(width, height)
@@ -261,9 +262,9 @@ test "a save that failed doesn't leave a notice over the pedal or the cloths" {
 
 test "whatever came before, nothing lies over the cloths or the pedal while the player rides" {
   set_time_limit(5m)
-  tab = helpers.open_small_game()
+  tab = open_small_game()
   tab.set_storage_full(true)
-  if each(false, true) { helpers.play_round(tab, 2500ms, 2s) }
+  if each(false, true) { play_round(tab, 2500ms, 2s) }
 
   var covered = List<(Int, Int, Text)>()
   for (width, height) in [(320, 170), (360, 230), (568, 320), (390, 760)] {
@@ -282,10 +283,10 @@ test "whatever came before, nothing lies over the cloths or the pedal while the 
 
 test "in any window, the cart and the buttons fit beside the picture, and cover nothing" {
   set_time_limit(5m)
-  tab = helpers.open_small_game()
+  tab = open_small_game()
 
   // This has the longest cart, and the longest figures.
-  helpers.pick(tab, "Wassail")
+  pick(tab, "Wassail")
   pedal(tab, 100ms)
   var misfits = List<(Int, Int)>()
   for width in [320, 427, 568, 609, 897, 1280] {
@@ -305,8 +306,8 @@ test "in any window, the cart and the buttons fit beside the picture, and cover 
 
 test "on a phone held either way, each layer's button suits a thumb and the whole cart shows" {
   set_time_limit(3m)
-  tab = helpers.open_small_game()
-  helpers.pick(tab, "Wassail")
+  tab = open_small_game()
+  pick(tab, "Wassail")
   tab.press("space")
   for (width, height) in [
     (320, 460), (320, 568), (375, 553), (390, 660), (390, 760), (568, 270), (568, 300), (568, 320),
@@ -341,8 +342,8 @@ fn head_in(tab: BrowserTab) -> BoundingBox {
 
 test "on a desktop, the result's card leaves the rider's head uncovered" {
   set_time_limit(3m)
-  tab = helpers.open_small_game()
-  helpers.pick(tab, each("First Pressing", "Barrow Fair"))
+  tab = open_small_game()
+  pick(tab, each("First Pressing", "Barrow Fair"))
 
   // With a layer thrown out, the cart can't make up for the bursts.
   tab.key_down("space")
@@ -360,8 +361,8 @@ test "on a desktop, the result's card leaves the rider's head uncovered" {
 
 test "beside a cart, Gran's card hides neither the stack nor a layer's button" {
   set_time_limit(3m)
-  tab = helpers.open_small_game()
-  helpers.pick(tab, "Second Helpings")
+  tab = open_small_game()
+  pick(tab, "Second Helpings")
   tab.click("Watch Gran do it")
   wait(3s)
   expect tab.is_visible("“…and let it breathe.”")
@@ -378,7 +379,7 @@ test "beside a cart, Gran's card hides neither the stack nor a layer's button" {
 
 test "on a small phone on its side, the card that explains the cart needs no scrolling" {
   tab = open_game()
-  helpers.pick(tab, "Second Helpings")
+  pick(tab, "Second Helpings")
   tab.resize(568, 320)
   expect shows(tab, ".note", "h2, p, button")
 }
