@@ -1,5 +1,8 @@
 import test_tabs { BrowserTab, css, wait }
-import ./helpers { is_pedal_down, ledger, open_game, open_on_phone, open_small_game, pedal, tile }
+import ./helpers {
+  Hand, clock, drops, heading, is_hurried, is_pedal_down, ledger, open_game, open_on_phone,
+  open_small_game, pedal, tile,
+}
 
 with test_tabs
 
@@ -42,6 +45,33 @@ test "with two fingers on it, the pedal stays down until both are gone" {
   expect is_pedal_down(tab)
   tab.cancel_touch()
   expect not is_pedal_down(tab)
+}
+
+test "Space and the mouse make one push when they overlap, whichever comes first" {
+  set_time_limit(2m)
+  tab = open_small_game()
+  (first, second) = each((Hand.space, Hand.mouse), (Hand.mouse, Hand.space))
+  first.go_down(tab, css("canvas"), x: 700.0, y: 100.0)
+  wait(500ms)
+  second.go_down(tab, css("canvas"), x: 700.0, y: 100.0)
+  wait(500ms)
+  first.come_up(tab)
+  wait(1s)
+  second.come_up(tab)
+  wait(2s)
+  expect drops(tab) == [65_334, 9666, 0]
+}
+
+test "with Ctrl, Alt or Meta down, no key does anything" {
+  set_time_limit(2m)
+  tab = open_small_game()
+  pedal(tab, 1s)
+  wait(1s)
+  tab.key_down(each("ctrl", "alt", "meta"))
+  for key in ["h", "m", "p"] { tab.press(key) }
+  pedal(tab, 2s)
+  expect not is_hurried(tab) and tab.attribute("Mute", "aria-pressed") == "false"
+  expect heading(tab).is_empty() and clock(tab) == "33 s" and drops(tab)[1] == 3954
 }
 
 test "muting is remembered, and M undoes it" {

@@ -1,8 +1,8 @@
 // Changing a layer, as the player does it.
 import test_tabs { BrowserTab, css, role, wait }
 import ./helpers {
-  best_at, clock, coach_says, drops, heading, is_pedal_down, open_on_phone, open_small_game, pedal,
-  pick, progress, stars_won,
+  Hand, best_at, clock, coach_says, drops, heading, is_hurried, is_pedal_down, open_on_phone,
+  open_small_game, pedal, pick, progress, stars_won,
 }
 
 with test_tabs
@@ -242,6 +242,37 @@ test "a click, a tap and Enter each mark just once, and a pointer leaves the foc
   tab.key_up("space")
   tab.press("space")
   expect marked(tab) == ["3"]
+}
+
+test "a layer's button acts as the mouse goes down on it, and Hurry only as it's let go there" {
+  set_time_limit(2m)
+  tab = open_at("Second Helpings")
+  tab.key_down("space")
+  wait(600ms)
+  for (target, let_go_over) in [(button(2), css("h1")), ("Hurry", css("h1")), ("Hurry", "Hurry")] {
+    Hand.mouse.go_down(tab, target)
+    expect marked(tab) == ["2"] and not is_hurried(tab) and is_pedal_down(tab)
+    tab.point_at(let_go_over, 10.0, 10.0)
+    tab.pointer_up()
+    expect marked(tab) == ["2"] and is_hurried(tab) == (let_go_over == "Hurry")
+    expect is_pedal_down(tab)
+  }
+}
+
+// A screen reader's click has no count, and nor does Enter's.
+test "a click with no count doesn't undo the mark of a pointer that came just before it" {
+  set_time_limit(2m)
+  tab = open_at("Second Helpings")
+  tab.key_down("space")
+  wait(600ms)
+  tab.focus(button(2))
+  tab.click(button(2))
+  wait(49ms)
+  tab.press("enter")
+  expect marked(tab) == ["2"]
+  wait(1ms)
+  tab.press("enter")
+  expect marked(tab) == []
 }
 
 test "Gran marks and changes a layer in her demonstration" {

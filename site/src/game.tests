@@ -1,5 +1,5 @@
 import test_tabs { css, wait }
-import ./helpers { clock, is_pedal_down, ledger, open_small_game, pedal, progress }
+import ./helpers { clock, drops, heading, is_pedal_down, ledger, open_small_game, pedal, progress }
 
 with test_tabs
 
@@ -66,6 +66,27 @@ test "pedaling takes over from Gran, but keeps none of her cider" {
   expect ledger(tab)[1] == 0 and tab.count(css(".note")) == 0
   wait(1s)
   expect ledger(tab)[1] > 0
+}
+
+test "a push starts the player's own round at once, whether Gran is paused or has finished" {
+  set_time_limit(2m)
+  tab = open_small_game()
+  tab.click("Watch Gran do it")
+  if each(true, false) {
+    wait(2s)
+    tab.press("p")
+    expect heading(tab) == ["Paused"]
+  } else {
+    wait(21_800ms)
+    expect heading(tab) == ["“There. Easy.”"]
+  }
+
+  tab.key_down("space")
+  expect drops(tab) == [75_000, 0, 0] and heading(tab).is_empty()
+  wait(1s)
+  tab.key_up("space")
+  wait(3s)
+  expect drops(tab) == [71_046, 3954, 0] and clock(tab) == "33 s"
 }
 
 test "Gran carries on after a pause that came before her first frame" {

@@ -48,6 +48,36 @@ pub fn pedal(tab: BrowserTab, time: Duration) {
   tab.key_up("space")
 }
 
+pub type Hand = space | enter | mouse | finger
+
+// A key goes to whatever has the focus, wherever the others are aimed.
+pub fn Hand.go_down(self, tab: BrowserTab, target: Str, x: F64 = 10.0, y: F64 = 10.0) {
+  match self {
+    :space | :enter => tab.key_down(@name)
+    :mouse => {
+      tab.point_at(target, x, y)
+      tab.pointer_down()
+    }
+    :finger => tab.finger_down(target, x, y)
+  }
+}
+
+pub fn Hand.come_up(self, tab: BrowserTab) {
+  match self {
+    :space | :enter => {
+      tab.key_repeat(@name)
+      tab.key_up(@name)
+    }
+    :mouse => tab.pointer_up()
+    :finger => tab.finger_up()
+  }
+}
+
+pub fn Hand.press(self, tab: BrowserTab, target: Str) {
+  @go_down(tab, target)
+  @come_up(tab)
+}
+
 // The color at a point in the scene, measured from the ground at the middle of the press.
 pub fn color_in_scene(tab: BrowserTab, x: F64, y: F64) -> TestColor {
   canvas = tab.bounding_box(css("canvas"))

@@ -1,5 +1,7 @@
 import test_tabs { BrowserTab, css, role, wait }
-import ./helpers { best_at, has_result, ledger, open_small_game, pedal, pick, play_round, progress }
+import ./helpers {
+  best_at, has_result, ledger, open_small_game, pedal, pick, play_round, progress, stars_won,
+}
 
 with test_tabs
 
@@ -194,5 +196,24 @@ test "a market's stars are hollow until they're won, whether or not it's the cur
     tab.click("Markets")
     expect tile_stars(tab)[0] == "★★★" and tile_stars(tab)[1..] == List.filled(11, "☆☆☆")
     tab.click("Close")
+  }
+}
+
+test "a faster win with fewer stars leaves the best result, and one with as many replaces it" {
+  set_time_limit(5m)
+  tab = open_small_game()
+  for (on, off, stars, time, best_time) in [
+    (2s, 3500ms, 2, "28.54 s", "28.54 s"),
+    (3400ms, 2500ms, 1, "25.50 s", "28.54 s"),
+    (2s, 3s, 2, "26.24 s", "26.24 s"),
+  ] {
+    play_round(tab, on, off)
+    expect stars_won(tab) == stars and tab.is_visible(time)
+    expect tab.is_visible("Clear as a bell. Now find where the seconds went.") == (stars == 2)
+    tab.click("Markets")
+    expect best_at(tab, "First Pressing") == (2, best_time)
+    tab.press("escape")
+    wait(1s)
+    tab.click("Try again")
   }
 }

@@ -1,5 +1,8 @@
 import test_tabs { BrowserTab, css, wait }
-import ./helpers { coach_says, color_in_scene, drops, is_cider, ledger, open_game, pedal, progress }
+import ./helpers {
+  clock, coach_says, color_in_scene, drops, is_cider, ledger, open_game, open_small_game, pedal,
+  play_round, progress,
+}
 
 with test_tabs
 
@@ -75,4 +78,23 @@ test "the bar under the ledger is split in the same proportions as its figures" 
   }
 
   expect tab.count(css(".shares span")) == 3
+}
+
+fn is_clock_urgent(tab: BrowserTab) -> Bool { tab.count(css(".progress .urgent")) == 1 }
+
+test "the clock is shown as urgent from ten seconds before the market opens" {
+  set_time_limit(2m)
+  tab = open_small_game()
+  pedal(tab, 1s)
+  wait(25_900ms)
+  expect clock(tab) == "11 s" and not is_clock_urgent(tab)
+  wait(100ms)
+  expect clock(tab) == "10 s" and is_clock_urgent(tab) and tab.is_visible("Market opens in")
+}
+
+test "time to spare isn't shown as urgent, however little there is" {
+  set_time_limit(2m)
+  tab = open_small_game()
+  play_round(tab, 2s, 3500ms)
+  expect tab.is_visible("Time to spare") and clock(tab) == "9 s" and not is_clock_urgent(tab)
 }

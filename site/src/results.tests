@@ -1,10 +1,14 @@
 // The second for which a result's buttons take no press.
 import test_tabs { BrowserTab, becomes_true, css, role, wait }
 import ./helpers {
-  best_at, has_result, heading, ledger, open_on_phone, open_small_game, pedal, stars_won,
+  Hand, best_at, clock, has_result, heading, ledger, open_on_phone, open_small_game, pedal,
+  stars_won,
 }
 
 with test_tabs
+
+// The ways to press a button. Space never does, since it always means the pedal.
+const hands = [Hand.enter, Hand.mouse, Hand.finger]
 
 // Returns at the moment that the result appears.
 fn wait_for_result(tab: BrowserTab) {
@@ -90,36 +94,6 @@ test "R starts over at once after a win, which has been saved" {
   expect best_at(tab, "First Pressing") == (3, "20.54 s")
 }
 
-type Hand = enter | mouse | finger
-
-// Enter goes to whatever has the focus, wherever the others are aimed.
-fn Hand.go_down(self, tab: BrowserTab, target: Str, x: F64 = 10.0, y: F64 = 10.0) {
-  match self {
-    :enter => tab.key_down("enter")
-    :mouse => {
-      tab.point_at(target, x, y)
-      tab.pointer_down()
-    }
-    :finger => tab.finger_down(target, x, y)
-  }
-}
-
-fn Hand.come_up(self, tab: BrowserTab) {
-  match self {
-    :enter => {
-      tab.key_repeat("enter")
-      tab.key_up("enter")
-    }
-    :mouse => tab.pointer_up()
-    :finger => tab.finger_up()
-  }
-}
-
-fn Hand.press(self, tab: BrowserTab, target: Str) {
-  @go_down(tab, target)
-  @come_up(tab)
-}
-
 test "however a round ends, no button takes a press for a second, and then Enter takes the main one" {
   set_time_limit(5m)
   tab = open_small_game()
@@ -144,7 +118,7 @@ test "however a round ends, no button takes a press for a second, and then Enter
   for delay in [0ms, 999ms] {
     wait(delay)
     for button in buttons {
-      for hand in Hand.all {
+      for hand in hands {
         hand.press(tab, button)
         expect tab.texts(css(".results")) == card and ledger(tab) == at_end
         expect tab.is_focused(buttons[0])
@@ -178,7 +152,7 @@ test "a push that began before the result doesn't press the button that appears 
   tab = open_on_phone()
   burst_the_cloths(tab)
   (button, canvas) = (tab.bounding_box("Try again"), tab.bounding_box(css("canvas")))
-  for hand in Hand.all {
+  for hand in hands {
     tab.press("r")
     pedal(tab, 6s)
     tab.focus("Hold to pedal")

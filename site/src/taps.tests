@@ -1,7 +1,7 @@
 // A tap by one finger while another is down, for which a browser sends no click.
 import test_tabs { BoundingBox, BrowserTab, css, wait }
 import ./helpers {
-  clock, heading, is_hurried, is_pedal_down, ledger, open_on_phone, pedal, pick, tile,
+  clock, drops, heading, is_hurried, is_pedal_down, ledger, open_on_phone, pedal, pick, tile,
 }
 
 with test_tabs
@@ -33,6 +33,20 @@ test "a second finger turns Hurry on, and the push goes on" {
   expect is_hurried(tab) and clock(tab) == "31 s" and ledger(tab)[..2] == [65_334, 9666]
   tab.tap("Hurry")
   expect not is_hurried(tab)
+}
+
+test "a second finger's two quick taps turn Hurry on and then off" {
+  set_time_limit(2m)
+  tab = open_with_thumb_down()
+  tap_with_finger(tab, "Hurry")
+  expect is_hurried(tab)
+  wait(200ms)
+  tap_with_finger(tab, "Hurry")
+  expect not is_hurried(tab)
+  wait(600ms)
+  tab.finger_up(finger: thumb)
+  wait(2s)
+  expect clock(tab) == "33 s" and drops(tab)[1] == 9666
 }
 
 test "a second finger pauses the game, which stays paused when the thumb lifts" {
@@ -148,6 +162,29 @@ test "under a thumb, each button on a card or in a dialog takes a tap, and a dou
     wait(600ms)
     expect tab.texts(css(".note h2, dialog h2")) == [title]
   }
+}
+
+test "a thumb that stays down after a win lets a finger go on, and doesn't start the next round" {
+  set_time_limit(5m)
+  tab = open_with_sound()
+  for push in 1..=6 {
+    tab.finger_down("Hold to pedal", 20.0, 20.0, finger: thumb)
+    wait(2200ms)
+    if push == 6 { break }
+    tab.finger_up(finger: thumb)
+    wait(1500ms)
+  }
+
+  // That was 20.7 seconds. The second tap counts even if it's quick enough to make a double one.
+  (too_soon, late_enough) = each((21_100ms, 22s), (21_400ms, 21_700ms))
+  wait(too_soon - 20_700ms)
+  tap_with_finger(tab, "Next market")
+  expect heading(tab) == ["The row is full!"] and tab.is_visible("20.54 s")
+  wait(late_enough - too_soon)
+  tap_with_finger(tab, "Next market")
+  expect heading(tab) == ["Russet Fair"]
+  wait(2s)
+  expect heading(tab) == ["Russet Fair"] and drops(tab) == [92_000, 0, 0] and clock(tab) == "57 s"
 }
 
 test "once the thumb has gone, a lone tap works in the dialog that a second finger opened" {
