@@ -1,12 +1,15 @@
 // The page's frame, and its controls.
+import browser
 import widgets/shortcuts
 import widgets/tooltips
 import ./cards { Card }
 import ./cart { CartPanel }
-import ./clicks
 import ./controls { Tools }
 import ./game
 import ./help { Help }
+import ./input/double_clicks
+import ./input/pointers
+import ./input/presses
 import ./markets { Markets }
 import ./readouts { Coach, Ledger, Progress }
 import ./rules/cloth
@@ -42,8 +45,12 @@ tested claim @sheet is none or game.phase != :running
 
 fn open(which: Sheet) {
   game.pause()
-  clicks.note_dialog_opening()
   @sheet = which
+
+  // A button behind a dialog still hears a finger that was on it lift. And one of the dialog's own
+  // may now be under the second half of a double tap.
+  presses.call_off_all()
+  double_clicks.begin_with_latest()
 }
 
 view Page() {
@@ -51,9 +58,8 @@ view Page() {
     class="dark"
     on.keydown={key_down(event)}
     on.keyup={key_up(event)}
-    on.pointerdown={clicks.begin_press(event)}
-    on.pointerup={clicks.end_press(event)}
-    on.pointercancel={clicks.end_press(event)}
+    on.pointerdown={pointers.hear_down(event)}
+    on.mount={pointers.listen_for_ups(element)}
   >
     <header>
       <h1>"Easy on the Apples"</h1>
@@ -69,7 +75,7 @@ view Page() {
         on.contextmenu={event.prevent_default()}
       />
       if game.has_cart { <CartPanel/> }
-      <div on.pointerdown={clicks.note(event)}><Card/></div>
+      <div on.pointerdown={double_clicks.begin_with(event)}><Card/></div>
     </div>
     <footer><Ledger/><Pedal/><Coach/></footer>
     if @sheet == :markets { <Markets on.close={@sheet = none}/> }
@@ -99,7 +105,7 @@ view Pedal() {
 }
 
 fn pointer_down(event: PointerEvent) {
-  if event.button == 0 and not clicks.is_second(event) { game.hold(:pointer(event.id)) }
+  if event.button == 0 and not double_clicks.is_second_half(event) { game.hold(:pointer(event.id)) }
 }
 
 fn pointer_up(event: PointerEvent) { game.release(:pointer(event.id)) }

@@ -1,22 +1,34 @@
-// A button that also takes a tap while another finger is down, for which a browser sends no click.
-import ./clicks
+// What counts as a press on a button.
+import ./input/double_clicks
+import ./input/fingers
+import ./input/presses
 
+// Whether a `click` is a press. It is unless `is_tap` has taken its place, so a press acts once.
+pub fn is_click(event: PointerEvent) -> Bool { not fingers.has_shared_screen(event) }
+
+// Whether a `pointerup` is a press, standing in for the click that a second finger doesn't make.
+pub fn is_tap(event: PointerEvent) -> Bool {
+  is_inside = 0.0 <= event.x <= event.width and 0.0 <= event.y <= event.height
+  fingers.has_shared_screen(event) and presses.began_ms(event) is not none and is_inside
+}
+
+// The usual button, since a plain one ignores a second finger.
 pub view Button(on.press, children: view(), is_disabled: Bool = false, ...button) {
   // The pointers that went down here and haven't come up.
   var pointers = Set<Int>()
 
   fn pointer_down(event: PointerEvent) {
-    if not clicks.is_second(event) { @pointers.add(event.id) }
+    if not double_clicks.is_second_half(event) { @pointers.add(event.id) }
   }
 
   fn pointer_up(event: PointerEvent) {
     began_here = @pointers.swap_remove(event.id)
-    if began_here and clicks.ends_tap(event) and not is_disabled { on.press() }
+    if began_here and is_tap(event) and not is_disabled { on.press() }
   }
 
   <button
     disabled={is_disabled}
-    on.click={if not clicks.is_among_fingers(event) { on.press() }}
+    on.click={if is_click(event) { on.press() }}
     on.pointerdown={pointer_down(event)}
     on.pointerup={pointer_up(event)}
     on.pointercancel={_ = @pointers.swap_remove(event.id)}

@@ -1,10 +1,10 @@
 // The cards that lie over the picture before and after a round.
 import browser
 import icons { Icon }
-import ./button { Button }
+import ./button { Button, is_click, is_tap }
 import ./chart { PaceChart }
-import ./clicks
 import ./game
+import ./input/presses
 import ./names
 import ./rules/round { Outcome, Round }
 import ./rules/season
@@ -110,7 +110,7 @@ view Results(outcome: Outcome) {
 view ResultButtons(is_won: Bool) {
   // No button here takes the result away for a press that began before it had shown for a second.
   claim before game.set_up(_, _) {
-    any clicks.began_ms(_) returned some(began_ms) { began_ms >= @shown_ms + 1000.0 }
+    any presses.began_ms(_) returned some(began_ms) { began_ms >= @shown_ms + 1000.0 }
   }
 
   var shown_ms = window.performance.now()
@@ -123,7 +123,7 @@ view ResultButtons(is_won: Bool) {
   }
 
   fn counts(event: PointerEvent) -> Bool {
-    began_ms = clicks.began_ms(event) else return false
+    began_ms = presses.began_ms(event) else return false
     began_ms >= @shown_ms + F64(result_wait.ms())
   }
 
@@ -134,8 +134,8 @@ view ResultButtons(is_won: Bool) {
         class="primary"
         autofocus
         aria-disabled={@is_waiting}
-        on.click={if counts(event) { game.go_to_next() }}
-        on.pointerup={if clicks.ends_tap(event) and counts(event) { game.go_to_next() }}
+        on.click={if is_click(event) and counts(event) { game.go_to_next() }}
+        on.pointerup={if is_tap(event) and counts(event) { game.go_to_next() }}
       >
         if game.next_stop is none { "Surprise mix" } else { "Next market" }
       </button>
@@ -144,8 +144,8 @@ view ResultButtons(is_won: Bool) {
       class.primary={not is_won}
       autofocus={not is_won}
       aria-disabled={@is_waiting}
-      on.click={if counts(event) { game.start_over() }}
-      on.pointerup={if clicks.ends_tap(event) and counts(event) { game.start_over() }}
+      on.click={if is_click(event) and counts(event) { game.start_over() }}
+      on.pointerup={if is_tap(event) and counts(event) { game.start_over() }}
     >
       "Try again"
     </button>

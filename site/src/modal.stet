@@ -1,6 +1,7 @@
 // The frame that the game's dialogs share.
 import widgets/dialog
-import ./clicks
+import ./input/double_clicks
+import ./input/pointers
 
 // A Space that's still down from pedaling mustn't press whichever button takes the focus, and a
 // double click mustn't reach the picture behind. The page's own handlers hear neither from in here.
@@ -9,11 +10,9 @@ pub view Modal(on.close, children: view(), ...dialog) {
     on.close={on.close()}
     on.keydown={if event.key == " " and event.repeat { event.prevent_default() }}
     on.pointerdown={
-      clicks.note(event)
-      clicks.begin_press(event)
+      pointers.hear_down(event)
+      double_clicks.begin_with(event)
     }
-    on.pointerup={clicks.end_press(event)}
-    on.pointercancel={clicks.end_press(event)}
     ...
   >
     children()
