@@ -11,6 +11,7 @@ import ./input/double_clicks
 import ./input/pointers
 import ./input/presses
 import ./markets { Markets }
+import ./pedal { Pedal, PedalArea }
 import ./readouts { Coach, Ledger, Progress }
 import ./rules/cloth
 import ./rules/gran
@@ -67,13 +68,7 @@ view Page() {
       <Tools on.markets={open(:markets)} on.help={open(:help)}/>
     </header>
     <div class="stage">
-      <Stage
-        on.pointerdown={pointer_down(event)}
-        on.pointermove={}
-        on.pointerup={pointer_up(event)}
-        on.pointercancel={pointer_up(event)}
-        on.contextmenu={event.prevent_default()}
-      />
+      <PedalArea><Stage/></PedalArea>
       if game.has_cart { <CartPanel/> }
       <div on.pointerdown={double_clicks.begin_with(event)}><Card/></div>
     </div>
@@ -85,30 +80,6 @@ view Page() {
     if not game.is_player_riding { <tooltips.Tooltips/> }
   </main>
 }
-
-// An element with a handler for `pointermove` hears the pointer being let go, even somewhere else.
-view Pedal() {
-  <button
-    class="pedal plain"
-    class.idle={game.phase == :over and game.round.rider == :player}
-    class.held={game.is_held or (game.round.rider == :gran and game.is_pedaling)}
-    aria-keyshortcuts="Space"
-    on.pointerdown={pointer_down(event)}
-    on.pointermove={}
-    on.pointerup={pointer_up(event)}
-    on.pointercancel={pointer_up(event)}
-    on.contextmenu={event.prevent_default()}
-    on.keydown.enter={if not event.repeat { game.hold(:key(event.key)) }}
-  >
-    "Hold to pedal"
-  </button>
-}
-
-fn pointer_down(event: PointerEvent) {
-  if event.button == 0 and not double_clicks.is_second_half(event) { game.hold(:pointer(event.id)) }
-}
-
-fn pointer_up(event: PointerEvent) { game.release(:pointer(event.id)) }
 
 fn key_down(event: KeyEvent) {
   if @sheet is not none or event.ctrl or event.meta or event.alt { return }

@@ -106,7 +106,10 @@ view Results(outcome: Outcome) {
   </section>
 }
 
-// These aren't `Button`s, since the claim would then cover every other one's handler too.
+type Choice = go_on | try_again
+
+// These aren't `Button`s, since the claim would then cover every other one's handler too. And
+// unlike those, they take the second half of a double tap, if it begins after the wait.
 view ResultButtons(is_won: Bool) {
   // No button here takes the result away for a press that began before it had shown for a second.
   claim before game.set_up(_, _) {
@@ -127,28 +130,33 @@ view ResultButtons(is_won: Bool) {
     began_ms >= @shown_ms + F64(result_wait.ms())
   }
 
+  fn choose(choice: Choice, event: PointerEvent) {
+    if not counts(event) { return }
+    match choice {
+      :go_on => game.go_to_next()
+      :try_again => game.start_over()
+    }
+  }
+
+  choices: List<Choice> = if is_won { [:go_on, :try_again] } else { [:try_again] }
+
   // A press that doesn't count mustn't move the focus either, which would change what Enter does.
   <footer on.mousedown={if not counts(event) { event.prevent_default() }}>
-    if is_won {
+    for choice in choices {
       <button
-        class="primary"
-        autofocus
+        class.primary={choice == choices[0]}
+        autofocus={choice == choices[0]}
         aria-disabled={@is_waiting}
-        on.click={if is_click(event) and counts(event) { game.go_to_next() }}
-        on.pointerup={if is_tap(event) and counts(event) { game.go_to_next() }}
+        on.click={if is_click(event) { choose(choice, event) }}
+        on.pointerup={if is_tap(event) { choose(choice, event) }}
       >
-        if game.next_stop is none { "Surprise mix" } else { "Next market" }
+        match choice {
+          :go_on if game.next_stop is none => "Surprise mix"
+          :go_on => "Next market"
+          :try_again => "Try again"
+        }
       </button>
     }
-    <button
-      class.primary={not is_won}
-      autofocus={not is_won}
-      aria-disabled={@is_waiting}
-      on.click={if is_click(event) and counts(event) { game.start_over() }}
-      on.pointerup={if is_tap(event) and counts(event) { game.start_over() }}
-    >
-      "Try again"
-    </button>
   </footer>
 }
 

@@ -1,4 +1,5 @@
 // The cart, and the buttons that mark a layer. They stand beside the picture and never over it.
+import ./button { InstantButton }
 import ./game
 import ./names
 
@@ -30,36 +31,17 @@ view Cart() {
 }
 
 view LayerButton(position: Size) {
-  var pointer_ms: F64? = none
-
-  // A finger that comes down while another is pedaling makes no click, so a pointer marks at once.
-  fn pointer_down(event: PointerEvent) {
-    @pointer_ms = event.time_stamp
-    if event.button == 0 { game.toggle_mark(position) }
-  }
-
-  // This is for Enter and for screen readers, some of which send a pointer just before their click.
-  fn click(event: PointerEvent) {
-    if event.click_count > 0 { return }
-    if @pointer_ms is some(pointer_ms) and event.time_stamp - pointer_ms < 50.0 { return }
-    game.toggle_mark(position)
-  }
-
   layer = game.round.press.layers.get(position) else return
 
-  // A pointer leaves the focus where it is, since Enter may be working the pedal.
-  <button
+  <InstantButton
     class="plain apple-{layer.pulp.apple.name}"
     aria-keyshortcuts="{position + 1}"
     aria-pressed={game.round.press.mark == position}
     aria-disabled={not game.can_mark(position)}
-    on.pointerdown={pointer_down(event)}
-    on.click={click(event)}
-    on.mousedown={event.prevent_default()}
-    on.contextmenu={event.prevent_default()}
+    on.press={game.toggle_mark(position)}
   >
     <strong>"{position + 1} "</strong>
     <span class="apple">"{names.apple(layer.pulp.apple)} "</span>
     <span class="share">"{layer.pulp.wetness() / 100}%"</span>
-  </button>
+  </InstantButton>
 }
