@@ -68,8 +68,14 @@ pub fn Press.is_tearing(self) -> Bool { @layers.any(layer => layer.cloth.is_tear
 
 pub fn Press.burst_count(self) -> Size { @layers.count(layer => layer.cloth.is_burst()) }
 
+// Claims say this for `is_order_in_reach`, since a spec function's sums can't overflow.
+pub spec fn Press.holds_enough(self) -> Bool {
+  @row.drops() + @layers.sum(usable_drops) + @cart.sum(fresh_drops) >= @row.bottles.size * 10_000
+}
+
 // Whether the bottles, the whole cloths and the cart hold enough for the order.
 pub fn Press.is_order_in_reach(self) -> Bool {
+  claim result == @holds_enough()
   claim if @row.is_full() { result }
 
   // It's counted here from the other side: all the drops, less those on the floor or bound for it.
@@ -133,7 +139,7 @@ pub fn Press.begin_change(edit self) -> Bool {
   }
 
   // Changing a layer can't bring a lost order back.
-  claim if not old @is_order_in_reach() { not @is_order_in_reach() }
+  claim if not old @holds_enough() { not @holds_enough() }
 
   position = @mark else return false
   if @load > 0 or @change is not none { return false }
@@ -186,7 +192,7 @@ pub fn Press.tick(edit self, is_pedaling: Bool) {
 
   // An order that's out of reach stays so. Giving up on it can't cost anyone a full row.
   claim @row.bottles.size == old @row.bottles.size
-  claim if not old @is_order_in_reach() { not @is_order_in_reach() }
+  claim if not old @holds_enough() { not @holds_enough() }
 
   if edit @change is some(change) {
     change.ticks += 1
