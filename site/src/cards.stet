@@ -6,7 +6,8 @@ import ./chart { PaceChart }
 import ./game
 import ./input/presses
 import ./names
-import ./rules/round { Outcome, Round }
+import ./rules/lesson { lesson_of }
+import ./rules/round { Outcome }
 import ./rules/season
 
 // The player may still be pedaling when the result appears, so its buttons wait for this long.
@@ -101,7 +102,7 @@ view Results(outcome: Outcome) {
       <p class="unsaved" role="alert">"This result couldn't be saved on this device."</p>
     }
     <PaceChart round={game.round}/>
-    <p class="lesson">{lesson(game.round)}</p>
+    <p class="lesson">{lesson_of(game.round)}</p>
     <ResultButtons is_won={@stars > 0}/>
   </section>
 }
@@ -168,28 +169,4 @@ view Goal(is_met: Bool, name: Str, children: view()) {
     <span>{name}</span>
     <strong>children()</strong>
   </li>
-}
-
-// The one thing that would most improve the next try.
-fn lesson(round: Round) -> Str {
-  if round.stars() == 3 { return "Gran pretends that she wasn't watching." }
-  if round.stars() == 2 { return "Clear as a bell. Now find where the seconds went." }
-  if round.press.burst_count() > 0 or round.log.changes.any(change => change.was_burst) {
-    return "A cloth bursts after a second and a half in the red. Let go sooner."
-  }
-
-  has_wasted = round.log.changes.any(change => not change.was_tired)
-  if round.outcome() == :spilled_too_much or (round.stars() == 0 and has_wasted) {
-    return "What's left in a layer is spilled when it's changed. Press it drier first."
-  }
-
-  if round.press.row.bottles.any(bottle => not bottle.is_clear()) {
-    return "A red cloth lets pulp into the bottle. Stop just short of the pegs."
-  }
-
-  if not round.press.cart.is_empty() and round.press.layers.any(layer => layer.pulp.is_tired()) {
-    return "Tired pulp gives little. Change it for a fresh layer."
-  }
-
-  "Push until the edges go dark, and rest until they fade. Both halves count."
 }

@@ -1,4 +1,5 @@
-// Notes on how a pressing went, for the chart that's shown afterward.
+// What has happened in a pressing so far. The chart draws all of it. Its changes of layer are also
+// read by the lesson, by the sounds, and by Round's claim that no layer leaves the cart twice.
 import ./press { Change, Press }
 
 pub const ticks_per_entry = 10
