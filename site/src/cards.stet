@@ -31,8 +31,8 @@ view Briefing() {
 
   <section class="note light" aria-label="The order">
     <p class="kicker">
-      if game.stop is some(stop) {
-        "Market {stop + 1} of {season.plans.size}"
+      if game.market_position is some(position) {
+        "Market {position + 1} of {season.plans.size}"
       } else {
         "Out of season"
       }
@@ -98,7 +98,7 @@ view Results(outcome: Outcome) {
         if outcome == :filled { "{names.time(game.round.ticks)}" } else { "unfinished" }
       </Goal>
     </ul>
-    if @stars > 0 and game.stop is not none and game.has_save_failed {
+    if @stars > 0 and game.market_position is not none and game.has_save_failed {
       <p class="unsaved" role="alert">"This result couldn't be saved on this device."</p>
     }
     <PaceChart round={game.round}/>
@@ -152,7 +152,7 @@ view ResultButtons(is_won: Bool) {
         on.pointerup={if is_tap(event) { choose(choice, event) }}
       >
         match choice {
-          :go_on if game.next_stop is none => "Surprise mix"
+          :go_on if game.next_position is none => "Surprise mix"
           :go_on => "Next market"
           :try_again => "Try again"
         }

@@ -4,7 +4,7 @@ import ./game
 import ./names
 
 pub view CartPanel() {
-  <div class="cart-panel" class.idle={game.phase == :over and game.round.rider == :player}>
+  <div class="cart-panel" class.idle={game.is_player_finished}>
     <Cart/>
     <div class="layer-buttons" role="group" aria-label="Mark a layer to change">
       for position in 0..game.round.press.layers.size { <LayerButton position={position}/> }

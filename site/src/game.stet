@@ -3,7 +3,7 @@ import storage
 import ./cues
 import ./rules/market { Market }
 import ./rules/records { Best, Records }
-import ./rules/round { Rider, Round }
+import ./rules/round { Rider, Round, longest_frame_ms }
 import ./rules/season
 import ./scene/motion { Motion }
 import ./sound
@@ -22,8 +22,8 @@ pub live records = @saved.value
 pub live has_save_failed = @saved.has_failed
 
 // The position of the market in the season, or none for a surprise mix.
-pub var stop: Size? = @records.place_in(season.plans)
-pub var round = Round(Market(season.plans[@stop else 0]), :player)
+pub var market_position: Size? = @records.place_in(season.plans)
+pub var round = Round(Market(season.plans[@market_position else 0]), :player)
 pub var motion = Motion(@round.press)
 var hands = Set<Hand>()
 var going: Going = :ready
@@ -31,18 +31,18 @@ var going: Going = :ready
 // This outlasts a round, but isn't saved.
 pub var is_hurried = false
 
-pub live has_cart = not @round.market.plan.cart.is_empty()
+pub live has_cart = @round.market.plan.has_cart()
 pub live is_held = not @hands.is_empty()
 
-pub live next_stop: Size? = if @stop is some(stop) and stop + 1 < season.plans.size {
-  stop + 1
-} else {
-  none
+pub live next_position: Size? = match @market_position {
+  some(position) if position + 1 < season.plans.size => position + 1
+  else => none
 }
 
 pub live phase: Phase = if @round.outcome() is none { @going } else { :over }
 
 pub live is_player_riding = @phase == :running and @round.rider == :player
+pub live is_player_finished = @phase == :over and @round.rider == :player
 pub live is_pedaling = @phase == :running and @round.is_pedaling
 
 fn set_up(market: Market, rider: Rider) {
@@ -55,18 +55,18 @@ fn set_up(market: Market, rider: Rider) {
 pub fn start_over() { set_up(copy @round.market, :player) }
 
 pub fn go_to(position: Size) {
-  @stop = position
+  @market_position = position
   set_up(Market(season.plans[position]), :player)
 }
 
 pub fn go_to_surprise() {
-  @stop = none
+  @market_position = none
   set_up(Market(season.surprise(Random.below(1_000_000_000))), :player)
 }
 
 // After the season's last market, there are only surprises.
 pub fn go_to_next() {
-  if @next_stop is some(next) { go_to(next) } else { go_to_surprise() }
+  if @next_position is some(next) { go_to(next) } else { go_to_surprise() }
 }
 
 pub fn watch_gran() {
@@ -150,14 +150,15 @@ pub fn play_frame(elapsed_ms: Size) {
     }
   }
 
-  @motion.follow(@round.press, @is_pedaling, speed * F64(min(elapsed_ms, 100)) / 1000.0)
+  seconds = speed * F64(min(elapsed_ms, longest_frame_ms)) / 1000.0
+  @motion.follow(@round.press, @is_pedaling, seconds)
 }
 
 // This is a task of its own because the frame loop's proofs can't follow a write to storage.
 task keep_result {
   run while @phase == :over
 
-  if @stop is none or @round.rider == :gran { return }
+  if @market_position is none or @round.rider == :gran { return }
   name = copy @round.market.plan.name
   best = Best { stars: @round.stars(), ticks: @round.ticks }
   @saved.change(it => it.add(name, best))

@@ -20,7 +20,7 @@ pub view Markets(on.close) {
         <li>
           <Tile
             plan={plan}
-            is_current={game.stop == position}
+            is_current={game.market_position == position}
             on.pick={
               game.go_to(position)
               on.close()

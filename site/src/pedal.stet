@@ -34,7 +34,7 @@ pub view Pedal() {
   <PedalArea>
     <button
       class="pedal plain"
-      class.idle={game.phase == :over and game.round.rider == :player}
+      class.idle={game.is_player_finished}
       class.held={game.is_held or (game.round.rider == :gran and game.is_pedaling)}
       aria-keyshortcuts="Space"
       on.keydown.enter={if not event.repeat { game.hold(:key(event.key)) }}

@@ -18,6 +18,8 @@ pub data Plan {
   allowance: Size,
 }
 
+pub fn Plan.has_cart(self) -> Bool { not @cart.is_empty() }
+
 pub data Market {
   plan: Plan,
   bottle_count: Size,

@@ -5,7 +5,7 @@ import ./press { Press }
 import ./round { Round }
 import ./season
 
-pub const plans_with_a_cart = season.plans.filter(plan => not plan.cart.is_empty())
+pub const plans_with_a_cart = season.plans.filter(plan => plan.has_cart())
 
 pub fn plan_named(name: Str) -> Plan {
   season.plans.first_where(plan => plan.name == name) else panic("there's no such market")

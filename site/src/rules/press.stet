@@ -64,7 +64,14 @@ pub fn Press.drops_in_pulp(self) -> Int {
   @layers.sum(layer => layer.pulp.drops()) + @cart.sum(fresh_drops)
 }
 
-pub fn Press.is_tearing(self) -> Bool { @layers.any(layer => layer.cloth.is_tearing()) }
+pub fn Press.is_tearing(self) -> Bool {
+  claim result == any layer in @layers { layer.cloth.is_tearing() }
+
+  is_any_tearing(@layers)
+}
+
+// This takes only the layers, so that a tick can ask before its drops add up again.
+fn is_any_tearing(layers: [Layer]) -> Bool { layers.any(layer => layer.cloth.is_tearing()) }
 
 pub fn Press.burst_count(self) -> Size { @layers.count(layer => layer.cloth.is_burst()) }
 
@@ -204,7 +211,7 @@ pub fn Press.tick(edit self, is_pedaling: Bool) {
   (strained, leaked) = squeeze_all(edit @layers, @load)
 
   // A cloth that's over its limit lets pulp through with the juice.
-  if @layers.any(layer => layer.cloth.is_tearing()) { @row.add_speck() }
+  if is_any_tearing(@layers) { @row.add_speck() }
   @spilled += leaked + @row.pour(strained)
 
   // This is why a lost order stays lost: the drops that could still fill it never grow.

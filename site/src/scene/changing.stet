@@ -1,6 +1,7 @@
 // The layers' numbers, the mark, and the old layer on its way out. None lies over a cloth or a peg.
 import browser
 import ../rules/press { Change, Press, ticks_to_change }
+import ./machine { post_inside }
 import ./paint { Pen, at, between, box, cream, ink, white }
 import ./shape { Shape }
 import ./stack
@@ -26,7 +27,8 @@ pub fn slide_of(press: Press, position: Size) -> F64 {
 // Draws what goes behind the stack: a band across the marked layer's place, and the old layer.
 pub fn draw_behind(pen: Pen, press: Press, shapes: [Shape]) {
   if press.mark is some(mark) {
-    box(pen, at(-202.0, shapes[mark].top), 404.0, shapes[mark].height, paint.mark, radius: 0.0)
+    corner = at(-post_inside, shapes[mark].top)
+    box(pen, corner, 2.0 * post_inside, shapes[mark].height, paint.mark, radius: 0.0)
   }
 
   if press.change is some(change) {

@@ -6,7 +6,9 @@ import ./paint {
 }
 import ./shape { half_width, stack_base }
 
-const post_inside = 202.0
+// How far the inside of each post is from the middle of the press.
+pub const post_inside = 202.0
+
 const post_width = 30.0
 const beam_top = -540.0
 const beam_bottom = -502.0

@@ -43,7 +43,7 @@ pub fn draw(pen: Pen, layout: Layout, round: Round, motion: Motion) {
   orchard.draw(pen, layout, morning, motion.seconds)
   if not layout.is_tall { stall.draw(pen, round.market.bottle_count, morning, motion) }
 
-  draw_press(pen, round.press, motion, has_cart: not round.market.plan.cart.is_empty())
+  draw_press(pen, round.press, motion, has_cart: round.market.plan.has_cart())
   stand = if layout.is_tall { bicycle.before_press } else { bicycle.beside_press }
   bicycle.draw(pen, stand, round.rider, motion)
 }

@@ -1,6 +1,7 @@
 // The row of bottles under the press, and the pipe that fills them.
 import browser
 import ../rules/bottles { Bottle, Row, drops_per_bottle, specks_to_cloud }
+import ./machine { post_inside }
 import ./paint { Color, Pen, at, box, cream, disc, line, rgb, scatter, white }
 
 const pipe_y = -131.0
@@ -17,7 +18,7 @@ pub fn place_of(position: Int, count: Int) -> F64 {
 // `flow` is from 0 to 1, and `seconds` moves the bubbles.
 pub fn draw(pen: Pen, row: Row, flow: F64, seconds: F64) {
   count = row.bottles.size
-  box(pen, at(-202.0, floor_y), 404.0, -floor_y, paint.dark_wood, radius: 0.0)
+  box(pen, at(-post_inside, floor_y), 2.0 * post_inside, -floor_y, paint.dark_wood, radius: 0.0)
   line(pen, [at(0.0, pipe_y - 14.0), at(0.0, pipe_y)], 9.0, copper)
   line(pen, [at(place_of(0, count), pipe_y), at(place_of(count - 1, count), pipe_y)], 7.0, copper)
   for position, bottle in row.bottles {
