@@ -11,7 +11,7 @@ import ./input/double_clicks
 import ./input/pointers
 import ./input/presses
 import ./markets { Markets }
-import ./pedal { Pedal, PedalArea }
+import ./pedal { Pedal, Picture }
 import ./readouts { Coach, Ledger, Progress }
 import ./rules/cloth
 import ./rules/gran
@@ -19,7 +19,7 @@ import ./rules/market
 import ./rules/press
 import ./rules/round
 import ./sound { Speaker, WebAudio }
-import ./stage { Stage }
+import ./stage
 
 with Speaker = WebAudio {}
 
@@ -68,7 +68,7 @@ view Page() {
       <Tools on.markets={open(:markets)} on.help={open(:help)}/>
     </header>
     <div class="stage">
-      <PedalArea><Stage/></PedalArea>
+      <Picture/>
       if game.has_cart { <CartPanel/> }
       <div on.pointerdown={double_clicks.begin_with(event)}><Card/></div>
     </div>

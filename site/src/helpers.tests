@@ -78,10 +78,14 @@ pub fn Hand.press(self, tab: BrowserTab, target: Str) {
   @come_up(tab)
 }
 
+pub fn layout_of(tab: BrowserTab) -> Layout {
+  canvas = tab.bounding_box(css("canvas"))
+  Layout(canvas.width, canvas.height)
+}
+
 // The color at a point in the scene, measured from the ground at the middle of the press.
 pub fn color_in_scene(tab: BrowserTab, x: F64, y: F64) -> TestColor {
-  canvas = tab.bounding_box(css("canvas"))
-  point = Layout(canvas.width, canvas.height).on_canvas(at(x, y))
+  point = layout_of(tab).on_canvas(at(x, y))
   tab.color_at(css("canvas"), point.x, point.y)
 }
 

@@ -42,6 +42,6 @@ fn fit(canvas: HTMLCanvasElement) -> Layout {
   Layout(F64(width), F64(height))
 }
 
-pub view Stage() {
-  <canvas role="img" aria-label="The cider press" on.mount={await animate(element)}></canvas>
+pub view Stage(...canvas) {
+  <canvas role="img" aria-label="The cider press" on.mount={await animate(element)} ...></canvas>
 }

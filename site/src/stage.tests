@@ -1,7 +1,7 @@
 // These tests read the canvas back, a pixel at a time.
 import test_tabs { BrowserTab, TestColor, css, wait }
 import ./helpers {
-  color_in_scene, drops, is_cider, ledger, open_game, open_small_game, pedal, pick,
+  color_in_scene, drops, is_cider, layout_of, ledger, open_game, open_small_game, pedal, pick,
 }
 import ./rules/cloth { Cloth }
 import ./rules/playing { press_at }
@@ -175,11 +175,6 @@ fn looks_on(tab: BrowserTab, layout: Layout, press: Press) -> List<Look> {
     point = layout.on_canvas(at(30.0, outline.top + 2.5))
     look_of(tab.color_at(css("canvas"), point.x, point.y))
   })
-}
-
-fn layout_of(tab: BrowserTab) -> Layout {
-  canvas = tab.bounding_box(css("canvas"))
-  Layout(canvas.width, canvas.height)
 }
 
 // Holds the pedal down at Harvest Home until all five cloths have burst. Each frame has to show a

@@ -1,11 +1,11 @@
 // How the page fits windows of every size.
 import test_tabs { BoundingBox, BrowserTab, css, wait }
 import ./helpers {
-  has_result, heading, open_game, open_on_phone, open_small_game, pedal, pick, play_round,
+  has_result, heading, layout_of, open_game, open_on_phone, open_small_game, pedal, pick,
+  play_round,
 }
 import ./rules/season
-import ./scene/layout { Layout }
-import ./scene/paint { at }
+import ./scene/paint { Point, at }
 
 with test_tabs
 
@@ -13,16 +13,45 @@ with test_tabs
 const widths = [320, 360, 427, 480, 568, 607, 608, 609, 667, 844, 895, 897, 1280]
 const heights = [100, 140, 170, 200, 230, 270, 319, 321, 375, 447, 449, 511, 512, 513, 568, 800]
 
-fn window_of(width: Int, height: Int) -> BoundingBox {
-  BoundingBox { x: 0.0, y: 0.0, width: F64(width), height: F64(height) }
-}
-
 // This allows for the fractions of a pixel that a browser rounds away.
 fn is_inside(part: BoundingBox, whole: BoundingBox) -> Bool {
   part.x > whole.x - 1.0
     and part.x + part.width < whole.x + whole.width + 1.0
     and part.y > whole.y - 1.0
     and part.y + part.height < whole.y + whole.height + 1.0
+}
+
+// Whether everything that matches is inside the window, and clear of all the rest.
+fn are_laid_out(tab: BrowserTab, selector: Str, width: Int, height: Int) -> Bool {
+  window = BoundingBox { x: 0.0, y: 0.0, width: F64(width), height: F64(height) }
+  parts = tab.bounding_boxes(css(selector))
+  parts.all(part => is_inside(part, window) and parts.count(other => other.overlaps(part)) == 1)
+}
+
+// Whether the picture has two fifths of the height, and is laid out with the buttons along the top,
+// the footer and some other parts. Under 200 pixels, the footer may have to be scrolled.
+fn page_fits(tab: BrowserTab, others: Str, width: Int, height: Int) -> Bool {
+  footer = if height >= 200 { ", .pedal, .coach, .ledger dt, .ledger dd" } else { "" }
+  tab.bounding_box(css("canvas")).height >= 0.4 * F64(height)
+    and are_laid_out(tab, "canvas, .tools button, {others}{footer}", width, height)
+}
+
+// Tries each width with each height, and returns the windows in which something doesn't fit.
+fn misfits(
+  tab: BrowserTab,
+  across: [Int],
+  down: [Int],
+  fits: fn(Int, Int) -> Bool,
+) -> List<(Int, Int)> {
+  var found = List<(Int, Int)>()
+  for width in across {
+    for height in down {
+      tab.resize(width, height)
+      if not fits(width, height) { found.push((width, height)) }
+    }
+  }
+
+  found
 }
 
 test "on a small phone on its side, the press is big enough to read" {
@@ -37,22 +66,11 @@ test "in any window the picture has two fifths of the height, and nothing is cut
 
   // Five layers have the longest figures.
   pick(tab, "Harvest Home")
-  var misfits = List<(Int, Int)>()
-  for width in widths {
-    for height in heights {
-      tab.resize(width, height)
+  found = misfits(tab, widths, heights, (width, height) => {
+    page_fits(tab, ".progress dt, .progress dd", width, height)
+  })
 
-      // Under 200 pixels, the footer may have to be scrolled.
-      footer = if height >= 200 { ", .pedal, .coach, .ledger dt, .ledger dd" } else { "" }
-      parts = tab.bounding_boxes(css("canvas, .tools button, .progress dt, .progress dd{footer}"))
-      fits = tab.bounding_box(css("canvas")).height >= 0.4 * F64(height)
-        and parts.all(part => is_inside(part, window_of(width, height)))
-        and parts.all(part => parts.count(other => other.overlaps(part)) == 1)
-      if not fits { misfits.push((width, height)) }
-    }
-  }
-
-  expect misfits == []
+  expect found == []
 }
 
 // A touch screen has larger buttons than a mouse does.
@@ -60,22 +78,17 @@ test "in any touch window, all six buttons along the top are inside it, and cove
   set_time_limit(5m)
   tab = open_on_phone()
   pick(tab, "Harvest Home")
-  var misfits = List<(Int, Int)>()
-  for width in widths[..] + [390, 641, 767, 768] {
-    for height in [170, 320, 447, 449, 511, 513, 568, 760] {
-      tab.resize(width, height)
-      tools = tab.bounding_boxes(css(".tools button"))
-      title = if width <= 608 and height <= 448 { "" } else { ", h1" }
-      parts = tools + tab.bounding_boxes(css("canvas, .progress dt, .progress dd{title}"))
-      fits = tools.size == 6
-        and tools.all(tool => tool.x + tool.width <= F64(width) and tool.width >= 24.0)
-        and parts.all(part => is_inside(part, window_of(width, height)))
-        and parts.all(part => parts.count(other => other.overlaps(part)) == 1)
-      if not fits { misfits.push((width, height)) }
-    }
-  }
+  (across, down) = (widths[..] + [390, 641, 767, 768], [170, 320, 447, 449, 511, 513, 568, 760])
+  found = misfits(tab, across, down, (width, height) => {
+    tools = tab.bounding_boxes(css(".tools button"))
+    title = if width <= 608 and height <= 448 { "" } else { ", h1" }
+    parts = "canvas, .tools button, .progress dt, .progress dd{title}"
+    tools.size == 6
+      and tools.all(tool => tool.x + tool.width <= F64(width) and tool.width >= 24.0)
+      and are_laid_out(tab, parts, width, height)
+  })
 
-  expect misfits == []
+  expect found == []
 }
 
 // Whether all the parts can be seen without scrolling their card or dialog.
@@ -95,32 +108,35 @@ test "on a phone on its side, the result and the help open at their headings" {
   expect (is_result_seen, shows(tab, "dialog", "h2")) == (true, true)
 }
 
-test "from 270 pixels high, a card's heading, stars and buttons are seen without scrolling" {
-  set_time_limit(5m)
-  tab = open_small_game()
-  match each("won", "too late", "spilled", "paused", "Gran's") {
-    "won" => play_round(tab, 2500ms, 2s)
-    "too late" => play_round(tab, 100ms, 37s)
-    "spilled" => pedal(tab, 7s)
-    "paused" => {
+type Card = order | paused | gran_finished | win | unsaved_win | too_late | spilled
+
+fn bring_up(tab: BrowserTab, card: Card) {
+  match card {
+    :order => pick(tab, "Second Helpings")
+    :paused => {
       pedal(tab, 1s)
       tab.click("Pause")
     }
-    else => {
+    :gran_finished => {
       tab.click("Watch Gran do it")
       wait(23s)
     }
-  }
-
-  var misfits = List<(Int, Int)>()
-  for width in [320, 427, 568, 667, 1280] {
-    for height in [270, 321, 375, 449, 513, 568] {
-      tab.resize(width, height)
-      if not shows(tab, ".note", "h2, li, button") { misfits.push((width, height)) }
+    :win => play_round(tab, 2500ms, 2s)
+    :unsaved_win => {
+      tab.set_storage_full(true)
+      play_round(tab, 3400ms, 2500ms)
     }
+    :too_late => play_round(tab, 100ms, 37s)
+    :spilled => pedal(tab, 7s)
   }
+}
 
-  expect misfits == []
+test "from 270 pixels high, a card's heading, stars and buttons are seen without scrolling" {
+  set_time_limit(5m)
+  tab = open_small_game()
+  bring_up(tab, each(Card.win, :too_late, :spilled, :paused, :gran_finished))
+  (across, down) = ([320, 427, 568, 667, 1280], [270, 321, 375, 449, 513, 568])
+  expect misfits(tab, across, down, (_, _) => shows(tab, ".note", "h2, li, button")) == []
 }
 
 fn open_with(is_touch: Bool, width: Int, height: Int) -> BrowserTab {
@@ -175,38 +191,18 @@ test "from 320 by 320 up, each card shows its heading and buttons, and a result 
   tab = open_with(each(false, true), 320, 320)
 
   // These have the longest words of their kinds.
-  card = each("too late", "unsaved win", "order", "paused", "Gran's")
-  match card {
-    "too late" => play_round(tab, 100ms, 37s)
-    "unsaved win" => {
-      tab.set_storage_full(true)
-      play_round(tab, 3400ms, 2500ms)
-    }
-    "order" => pick(tab, "Second Helpings")
-    "paused" => {
-      pedal(tab, 1s)
-      tab.click("Pause")
-    }
-    else => {
-      tab.click("Watch Gran do it")
-      wait(23s)
-    }
-  }
+  bring_up(tab, each(Card.too_late, :unsaved_win, :order, :paused, :gran_finished))
 
   // Most of these heights leave the picture just tall enough for a roomier style of card.
-  var misfits = List<(Int, Int)>()
+  down = [320, 414, 429, 449, 511, 512, 554, 569, 650, 665, 714, 729, 778, 793]
   is_result = has_result(tab)
-  for width in [320, 427, 568, 609, 844, 897, 1280] {
-    for height in [320, 414, 429, 449, 511, 512, 554, 569, 650, 665, 714, 729, 778, 793] {
-      tab.resize(width, height)
-      fits = shows(tab, ".stage", ".note")
-        and shows(tab, ".note", "h2, li, .lesson, figure, button")
-        and not (is_result and card_scrolls(tab))
-      if not fits { misfits.push((width, height)) }
-    }
-  }
+  found = misfits(tab, [320, 427, 568, 609, 844, 897, 1280], down, (_, _) => {
+    shows(tab, ".stage", ".note")
+      and shows(tab, ".note", "h2, li, .lesson, figure, button")
+      and not (is_result and card_scrolls(tab))
+  })
 
-  expect misfits == []
+  expect found == []
 }
 
 test "a dialog opens at its heading, even if it has to be scrolled" {
@@ -223,18 +219,20 @@ test "a dialog opens at its heading, even if it has to be scrolled" {
   }
 }
 
-// The part of the window that has the layers and their pegs.
-fn stack_in(tab: BrowserTab) -> BoundingBox {
-  canvas = tab.bounding_box(css("canvas"))
-  layout = Layout(canvas.width, canvas.height)
-  corner = layout.on_canvas(at(-200.0, -460.0))
+// Where a rectangle of the scene is in the window.
+fn in_window(tab: BrowserTab, corner: Point, width: F64, height: F64) -> BoundingBox {
+  (canvas, layout) = (tab.bounding_box(css("canvas")), layout_of(tab))
+  point = layout.on_canvas(corner)
   BoundingBox {
-    x: canvas.x + corner.x,
-    y: canvas.y + corner.y,
-    width: 400.0 * layout.scale,
-    height: 282.0 * layout.scale,
+    x: canvas.x + point.x,
+    y: canvas.y + point.y,
+    width: width * layout.scale,
+    height: height * layout.scale,
   }
 }
+
+// The part of the window that has the layers and their pegs.
+fn stack_in(tab: BrowserTab) -> BoundingBox { in_window(tab, at(-200.0, -460.0), 400.0, 282.0) }
 
 // How many elements lie across a part of the window, apart from their owner and what it's inside.
 fn count_over(tab: BrowserTab, part: BoundingBox, owner: Str) -> Int {
@@ -288,20 +286,11 @@ test "in any window, the cart and the buttons fit beside the picture, and cover 
   // This has the longest cart, and the longest figures.
   pick(tab, "Wassail")
   pedal(tab, 100ms)
-  var misfits = List<(Int, Int)>()
-  for width in [320, 427, 568, 609, 897, 1280] {
-    for height in heights {
-      tab.resize(width, height)
-      footer = if height >= 200 { ", .pedal, .coach, .ledger dt, .ledger dd" } else { "" }
-      parts = tab.bounding_boxes(css("canvas, .cart, .layer-buttons button, .tools button{footer}"))
-      fits = tab.bounding_box(css("canvas")).height >= 0.4 * F64(height)
-        and parts.all(part => is_inside(part, window_of(width, height)))
-        and parts.all(part => parts.count(other => other.overlaps(part)) == 1)
-      if not fits { misfits.push((width, height)) }
-    }
-  }
+  found = misfits(tab, [320, 427, 568, 609, 897, 1280], heights, (width, height) => {
+    page_fits(tab, ".cart, .layer-buttons button", width, height)
+  })
 
-  expect misfits == []
+  expect found == []
 }
 
 test "on a phone held either way, each layer's button suits a thumb and the whole cart shows" {
@@ -323,20 +312,10 @@ test "on a phone held either way, each layer's button suits a thumb and the whol
 
 // The part of the window that has the rider's head and hat, whether pedaling or at rest.
 fn head_in(tab: BrowserTab) -> BoundingBox {
-  canvas = tab.bounding_box(css("canvas"))
-  layout = Layout(canvas.width, canvas.height)
-  (corner, width, height) = if layout.is_tall {
-    (at(-210.0, -15.0), 80.0, 65.0)
+  if layout_of(tab).is_tall {
+    in_window(tab, at(-210.0, -15.0), 80.0, 65.0)
   } else {
-    (at(-490.0, -300.0), 120.0, 90.0)
-  }
-
-  point = layout.on_canvas(corner)
-  BoundingBox {
-    x: canvas.x + point.x,
-    y: canvas.y + point.y,
-    width: width * layout.scale,
-    height: height * layout.scale,
+    in_window(tab, at(-490.0, -300.0), 120.0, 90.0)
   }
 }
 
