@@ -79,7 +79,7 @@ li strong { margin-inline-start: auto; font-variant-numeric: tabular-nums; white
 
 /* Places. A card stands in the top left corner, but for these. */
 
-/* In the scene's tall layout, it lies snugly along the bottom so that the stack can still be seen. */
+/* In the scene's tall layout, it lies snugly along the bottom so that the stack can be seen. */
 @container (aspect-ratio < 1.15) {
   .note {
     --spare-height: 1rem;
@@ -100,7 +100,7 @@ li strong { margin-inline-start: auto; font-variant-numeric: tabular-nums; white
   }
 }
 
-/* In the wide layout a result is too tall to fit above the rider, so it stands on the other side. */
+/* In the wide layout a result is too tall to fit above the rider, so it stands on the right. */
 @container (aspect-ratio >= 1.15) and (height >= 20rem) {
   .results { right: 1.25rem; left: auto }
 }
@@ -156,7 +156,7 @@ li strong { margin-inline-start: auto; font-variant-numeric: tabular-nums; white
   }
 }
 
-/* In a window of 320 by 320 or more, the picture is at least 12.5rem high. A card has to fit that. */
+/* A window of 320 by 320 or more leaves the picture at least 12.5rem. A card has to fit that. */
 @container (height < 16rem) {
   .note {
     --spare-height: 0.5rem;
