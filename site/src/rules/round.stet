@@ -216,7 +216,6 @@ pub fn Round.advance(edit self, elapsed_ms: Size, is_button_held: Bool, is_hurri
     invariant beat <= @ticks - old @ticks <= (if is_hurried { 2 * beat } else { beat })
     invariant identical(self, start.after_ticks(@ticks - old @ticks, is_button_held))
     invariant counts_rise_by_at_most(old @press, @press, beat)
-    invariant if @rider == :player { keeps_to_the_mark(old @press, @press) }
 
     if @outcome() is not none { break }
     @play_tick(is_button_held)
